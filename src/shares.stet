@@ -1,0 +1,58 @@
+// Splits a number into shares that look random, and adds shares back up.
+
+// Shares are added as on a clock face, wrapping around at this number.
+pub const modulus = 1_000_000_000_000_000_000
+
+// These two limits keep every true total below the modulus, so that it never wraps.
+pub const max_minutes = 999_999_999
+pub const max_phones = 1_000_000_000
+
+pub type Minutes = Int where 0 <= it <= max_minutes
+pub type Share = Int where 0 <= it < modulus
+
+pub fn add_up(shares: [Share]) -> Share {
+  claim result == shares.sum() % modulus
+
+  var total: Share = 0
+  for at, share in shares {
+    invariant total == shares[..at].sum() % modulus
+
+    total = (total + share) % modulus
+  }
+
+  total
+}
+
+// The masks are random numbers, and are the first shares. The last share cancels them.
+pub fn split(minutes: Minutes, masks: [Share]) -> List<Share> {
+  claim result.size == masks.size + 1 and result[..masks.size] == masks
+  claim result.sum() % modulus == minutes
+
+  var shares = copy masks
+  shares.push((minutes + modulus - add_up(masks)) % modulus)
+  shares
+}
+
+// The masks under which a count of `other` gives every collector but `honest` the same share that
+// `minutes` gives it under `masks`.
+fn disguise(minutes: Minutes, other: Minutes, masks: [Share], honest: Size) -> List<Share> {
+  var changed = copy masks
+  if honest < masks.size {
+    changed[honest] = (masks[honest] + other - minutes + modulus) % modulus
+  }
+
+  changed
+}
+
+// The shares that all but one of the collectors hold fit any other count just as well. The two
+// counts' masks pair off one to one, so if masks are uniformly random, neither count is likelier.
+pub proof fn shares_fit_any_count(minutes: Minutes, other: Minutes, masks: [Share], honest: Size) {
+  require honest <= masks.size
+
+  claim disguise(other, minutes, disguise(minutes, other, masks, honest), honest) == masks
+  claim every collector in 0..=masks.size {
+    collector == honest
+      or split(other, disguise(minutes, other, masks, honest))[collector]
+        == split(minutes, masks)[collector]
+  }
+}
