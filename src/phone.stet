@@ -1,0 +1,57 @@
+// A phone's rules: split the count once, and send each collector its share until it has a receipt.
+import ./protocol { Message, closing_tick }
+import ./shares { Minutes, Share, modulus }
+
+// One phone's part in one round.
+pub type Phone {
+  pub readonly id: Size,
+  pub readonly round: Size,
+  pub readonly shares: List<Share>,  // one for each collector
+  has_receipt: List<Bool>,
+}
+  claim @has_receipt.size == @shares.size
+  // A retry has the same share as the first try. Shares from two splits wouldn't cancel.
+  claim every method {
+    @shares == old @shares and @id == old @id and @round == old @round
+  }
+
+// `masks` has a random number for every collector but the last. The count itself isn't kept.
+pub fn Phone.new(id: Size, round: Size, minutes: Minutes, masks: [Share]) -> Phone {
+  claim result.id == id and result.round == round
+  claim result.shares.size == masks.size + 1 and result.shares.sum() % modulus == minutes
+
+  parts = shares.split(minutes, masks)
+  Phone { id, round, has_receipt: List.filled(parts.size, false), shares: parts }
+}
+
+pub fn Phone.wake(self, tick: Int) -> List<Message> {
+  // All that a phone ever tells a collector is that collector's own share.
+  claim every message in result {
+    message.round == @round
+      and message.from == :phone(@id)
+      and message.to is :collector(to)
+      and to < @shares.size
+      and message.body == :share(@shares[to])
+  }
+
+  var outbox = List<Message>()
+  if tick >= closing_tick { return outbox }
+  for to, share in @shares {
+    if @has_receipt[to] { continue }
+    outbox.push(Message {
+      round: @round,
+      from: :phone(@id),
+      to: :collector(to),
+      body: :share(share),
+    })
+  }
+
+  outbox
+}
+
+pub fn Phone.receive(edit self, message: Message) {
+  if message.round != @round { return }
+  if message.body is :receipt and message.from is :collector(from) and from < @shares.size {
+    @has_receipt[from] = true
+  }
+}

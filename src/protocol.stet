@@ -1,0 +1,39 @@
+// What the nodes say to each other, and when.
+import ./shares { Share, max_phones }
+
+// Phones and collectors are numbered from 0 here, and from 1 for the user.
+pub type Node = phone(Size) | collector(Size) | analyst
+
+pub type PhoneCount = Int where 1 <= it <= max_phones, "must be from 1 to 1,000,000,000"
+pub type CollectorCount = Size where it >= 2, "must be at least 2, or one would see every count"
+pub type GroupSize = Size where it >= 2, "must be at least 2, or a total could be one player's"
+
+// What every node knows before the first round.
+pub data Setup { phones: PhoneCount, collectors: CollectorCount, minimum: GroupSize }
+
+// The phones whose shares a collector held when it closed.
+pub type Roster = Frozen<Set<Size>>
+
+// A collector's final answer for a round. It has no sum if the contributors are too few.
+pub data Verdict { contributors: List<Size>, sum: Share? }
+
+// A node that needs something asks again until it gets it, so replies are never retried.
+pub type Body =
+  | share(Share)
+  | receipt
+  | roster_request
+  | roster(Roster)
+  | verdict_request
+  | verdict(Verdict)
+
+pub data Message { round: Size, from: Node, to: Node, body: Body }
+
+pub fn Message.reply(self, take body: Body) -> Message {
+  Message { round: @round, from: @to, to: @from, body }
+}
+
+// The timetable of a round. It decides how often a round succeeds, but no rule depends on it.
+pub const retry_ticks = 5    // Each node wakes this often, to send or to ask again.
+pub const closing_tick = 40  // Phones give up, and collectors close and ask for rosters.
+pub const asking_tick = 60   // The analyst starts to ask for verdicts.
+pub const round_ticks = 100  // The analyst publishes a total, or abandons the round.
