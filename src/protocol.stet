@@ -37,3 +37,10 @@ pub const retry_ticks = 5    // Each node wakes this often, to send or to ask ag
 pub const closing_tick = 40  // Phones give up, and collectors close and ask for rosters.
 pub const asking_tick = 60   // The analyst starts to ask for verdicts.
 pub const round_ticks = 100  // The analyst publishes a total, or abandons the round.
+
+// A list of phones in this order names none twice.
+pub spec fn is_increasing(phones: [Size]) -> Bool {
+  every j in 0..phones.size {
+    every i in 0..j { phones[i] < phones[j] }
+  }
+}

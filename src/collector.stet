@@ -1,0 +1,143 @@
+// A collector's rules. It takes shares until it closes, and then swaps rosters with the other
+// collectors. Once it has every roster, it adds up the shares of the phones that are on them all.
+import ./protocol { Message, Roster, Setup, Verdict, closing_tick, is_increasing }
+import ./shares { Share, modulus }
+
+// One collector's part in one round.
+pub type Collector {
+  pub readonly id: Size,
+  pub readonly round: Size,
+  pub readonly setup: Setup,
+  pub readonly held: Map<Size, Share> = Map(),  // by phone
+  pub readonly rosters: List<Roster?>,          // by collector, with its own once it has closed
+  pub readonly verdict: Verdict? = none,
+}
+  claim @id < @rosters.size and @rosters.size == @setup.collectors
+  claim if @rosters[@id] is some(own) {
+    every phone: Size { own.has(phone) == @held.has(phone) }
+  }
+  claim if @verdict is some(verdict) {
+    is_agreed(verdict.contributors, @rosters, @setup.phones)
+      and is_sum_of(verdict, @held)
+      and (verdict.sum is not none) == (verdict.contributors.size >= @setup.minimum)
+  }
+  claim every method {
+    @id == old @id and @round == old @round and @setup == old @setup
+  }
+  // It never changes its verdict or its roster.
+  claim every method { old @verdict is none or @verdict == old @verdict }
+  claim every method {
+    (old @rosters)[@id] is none or identical(@rosters[@id], (old @rosters)[@id])
+  }
+
+// Every roster is in, and the contributors are just the phones that are on them all.
+pub spec fn is_agreed(contributors: [Size], rosters: [Roster?], phones: Int) -> Bool {
+  is_increasing(contributors)
+    and (every roster in rosters { roster is not none })
+    and every phone: Size {
+      contributors.has(phone) == (phone < phones and is_on_all(phone, rosters))
+    }
+}
+
+pub spec fn is_on_all(phone: Size, rosters: [Roster?]) -> Bool {
+  every roster in rosters { roster is some(listed) and listed.has(phone) }
+}
+
+pub spec fn is_sum_of(verdict: Verdict, held: Map<Size, Share>) -> Bool {
+  (every phone in verdict.contributors { held.has(phone) })
+    and if verdict.sum is some(sum) {
+      sum == verdict.contributors.sum(phone => held.get(phone) else 0) % modulus
+    }
+}
+
+pub fn Collector.new(id: Size, round: Size, setup: Setup) -> Collector {
+  require id < setup.collectors
+
+  Collector { id, round, setup, rosters: List.filled(setup.collectors, none) }
+}
+
+pub fn Collector.roster(self) -> read Roster? { @rosters[@id] }
+
+// Closes if it's time, and asks for the rosters that it lacks.
+pub fn Collector.wake(edit self, tick: Int) -> List<Message> {
+  claim identical(@held, old @held)
+  claim every message in result {
+    message.round == @round and message.from == :collector(@id) and message.body is :roster_request
+  }
+
+  var outbox = List<Message>()
+  if tick < closing_tick { return outbox }
+  if @roster() is none { @file_roster(@id, Frozen.of(Set.of(@held.keys()))) }
+  for peer, roster in @rosters {
+    if roster is not none { continue }
+    outbox.push(Message {
+      round: @round,
+      from: :collector(@id),
+      to: :collector(peer),
+      body: :roster_request,
+    })
+  }
+
+  outbox
+}
+
+// Returns the reply, if there's one to give yet.
+pub fn Collector.receive(edit self, message: Message) -> Message? {
+  if message.round != @round { return none }
+  match (message.from, message.body) {
+    (:phone(phone), :share(share)) if @roster() is none => {
+      if not @held.has(phone) { @held[phone] = share }
+      message.reply(:receipt)
+    }
+    (:collector(_), :roster_request) => message.reply(:roster(try @roster()))
+    (:collector(peer), :roster(roster)) if peer != @id and peer < @rosters.size => {
+      if @rosters[peer] is none { @file_roster(peer, roster) }
+      none
+    }
+    (:analyst, :verdict_request) => message.reply(:verdict(try @verdict))
+    else => none
+  }
+}
+
+// The last roster to be filed settles the verdict.
+fn Collector.file_roster(edit self, collector: Size, take roster: Roster) {
+  proved require collector < @rosters.size and @rosters[collector] is none
+  proved require collector != @id or every phone: Size { roster.has(phone) == @held.has(phone) }
+
+  @rosters[collector] = roster
+  if @rosters.any(filed => filed is none) { return }
+  contributors = phones_on_all(@rosters, @setup.phones)
+  sum: Share? = if contributors.size >= @setup.minimum {
+    sum_for(contributors, @held)
+  } else {
+    none
+  }
+
+  @verdict = Verdict { contributors, sum }
+}
+
+fn phones_on_all(rosters: [Roster?], phones: Size) -> List<Size> {
+  claim is_increasing(result)
+  claim every phone: Size {
+    result.has(phone) == (phone < phones and is_on_all(phone, rosters))
+  }
+
+  var found = List<Size>()
+  for phone in 0..phones {
+    invariant is_increasing(found) and every earlier in found { earlier < phone }
+    invariant every earlier: Size {
+      found.has(earlier) == (earlier < phone and is_on_all(earlier, rosters))
+    }
+
+    if rosters.all(roster => roster is some(listed) and listed.has(phone)) { found.push(phone) }
+  }
+
+  found
+}
+
+fn sum_for(contributors: [Size], held: Map<Size, Share>) -> Share {
+  proved require every phone in contributors { held.has(phone) }
+  claim result == contributors.sum(phone => held.get(phone) else 0) % modulus
+
+  shares.add_up(contributors.map(phone => held[phone]))
+}
