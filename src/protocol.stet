@@ -11,6 +11,12 @@ pub type GroupSize = Size where it >= 2, "must be at least 2, or a total could b
 // What every node knows before the first round.
 pub data Setup { phones: PhoneCount, collectors: CollectorCount, minimum: GroupSize }
 
+pub fn Setup.nodes(self) -> List<Node> {
+  List.filled_by(@phones, id => Node.phone(id))
+    + List.filled_by(@collectors, id => Node.collector(id))
+    + [Node.analyst]
+}
+
 // The phones whose shares a collector held when it closed.
 pub type Roster = Frozen<Set<Size>>
 
