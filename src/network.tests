@@ -1,0 +1,42 @@
+// Sends 100 numbered messages from phone 0 to collector 0, and lists what arrives at each tick.
+fn arrivals(faults: Faults) -> List<List<Size>> {
+  var network = Network.new(faults, random.new(1)), ticks = List<List<Size>>()
+  for number in 0..100 {
+    _ = network.send(Message { round: number, from: :phone(0), to: :collector(0), body: :receipt })
+  }
+
+  for _ in 0..6 {
+    var numbers = List<Size>()
+    while network.next_arrival() is some(message) { numbers.push(message.round) }
+    ticks.push(numbers)
+    network.pass_tick()
+  }
+
+  ticks
+}
+
+fn count_arrivals(faults: Faults) -> Int { arrivals(faults).sum(numbers => numbers.size) }
+
+const all_numbers = List.filled_by(100, number => Size(number))
+
+test "without faults, everything arrives in order at the next tick" {
+  expect arrivals(Faults {}) == [[], all_numbers, [], [], [], []]
+}
+
+test "delays reorder messages, and lose none" {
+  ticks = arrivals(Faults { max_delay: 3 })
+  expect ticks.map(numbers => numbers.size > 0) == [false, true, true, true, false, false]
+  expect ticks.flat_map(numbers => copy numbers).sorted() == all_numbers
+}
+
+test "messages are lost and repeated as often as asked" {
+  expect count_arrivals(Faults { loss: 100 }) == 0
+  expect 60 <= count_arrivals(Faults { loss: 30 }) <= 80
+  expect count_arrivals(Faults { duplicates: 100 }) == 200
+}
+
+test "a cut stops both directions of its own link, and no other" {
+  expect count_arrivals(Faults { cuts: [Link { a: :phone(0), b: :collector(0) }] }) == 0
+  expect count_arrivals(Faults { cuts: [Link { a: :collector(0), b: :phone(0) }] }) == 0
+  expect count_arrivals(Faults { cuts: [Link { a: :phone(0), b: :collector(1) }] }) == 100
+}
