@@ -11,12 +11,12 @@ import ./shares { Minutes, Share, modulus }
 
 pub type Cluster {
   pub readonly setup: Setup,
-  pub readonly round: Size,
-  pub readonly phones: List<Phone>,
+  pub readonly round: Size = 0,
+  pub readonly phones: List<Phone> = [],
   pub readonly collectors: List<Collector>,
   analyst: Analyst,
-  pub readonly minutes: ProofOnly<List<Minutes>>,  // what each phone really played in this round
-  pub readonly sent: ProofOnly<List<Message>> = proof_only([]),  // every message of every round
+  pub readonly minutes: ProofOnly<List<Minutes>> = proof_only([]),  // what each phone really played
+  pub readonly sent: ProofOnly<List<Message>> = proof_only([]),     // every message of every round
 }
   // No collector ever sends a sum for a group below the minimum size.
   claim every message in @sent {
@@ -28,8 +28,9 @@ pub type Cluster {
   claim every a in @sent {
     every b in @sent { is_consistent(a, b) }
   }
+  claim every method { @setup == old @setup }
   // The rest is what the proofs need. What any node has heard is true of the node that said it.
-  claim @minutes.size == @setup.phones and are_dealt(@phones, @round, @setup, @minutes)
+  claim @minutes.size <= @setup.phones and are_dealt(@phones, @round, @setup, @minutes)
   claim are_placed(@collectors, @round, @setup)
   claim @analyst.round == @round and @analyst.setup == @setup
   claim every each in @collectors { holds_true_shares(each, @phones) }
@@ -45,28 +46,21 @@ spec fn is_consistent(a: Message, b: Message) -> Bool {
   }
 }
 
-// Starts round 1, in which each phone has played its entry in `minutes`.
-pub fn Cluster.new(setup: Setup, minutes: [Minutes], edit rng: Rng) -> Cluster {
-  require minutes.size == setup.phones
-  claim result.setup == setup and result.minutes == minutes
+// It's in round 0, in which no phone takes part.
+pub fn Cluster.new(setup: Setup) -> Cluster {
+  claim result.setup == setup
 
-  Cluster {
-    setup,
-    round: 1,
-    phones: new_phones(1, setup, minutes, edit rng),
-    collectors: new_collectors(1, setup),
-    analyst: Analyst.new(1, setup),
-    minutes: proof_only(minutes),
-  }
+  Cluster { setup, collectors: new_collectors(0, setup), analyst: Analyst.new(0, setup) }
 }
 
-// Every node starts afresh, though messages from earlier rounds may still arrive.
-pub fn Cluster.next_round(edit self, minutes: [Minutes], edit rng: Rng) {
+// Each phone has played its entry in `minutes`. Every node starts afresh, though messages from
+// earlier rounds may still arrive.
+pub fn Cluster.start_round(edit self, minutes: [Minutes], edit rng: Rng) {
   require minutes.size == @setup.phones
   claim @minutes == minutes and identical(@sent, old @sent)
 
-  @minutes = proof_only(minutes)
   @round += 1
+  @minutes = proof_only(minutes)
   @phones = new_phones(@round, @setup, minutes, edit rng)
   @collectors = new_collectors(@round, @setup)
   @analyst = Analyst.new(@round, @setup)

@@ -15,7 +15,8 @@ test "whichever shares arrive, the total is for just the phones that reached bot
   minutes: List<Minutes> = [1, 20, 0, max_minutes]
   for arrived in 0..256 {  // a bit for each share
     var rng = random.new(arrived)
-    var cluster = Cluster.new(Setup { phones: 4, collectors: 2, minimum: 2 }, minutes, edit rng)
+    var cluster = Cluster.new(Setup { phones: 4, collectors: 2, minimum: 2 })
+    cluster.start_round(minutes, edit rng)
     for tick in [0, 40, 45, 60] {
       cluster.exchange(tick, message => match (message.from, message.to) {
         (:phone(phone), :collector(collector)) => ((arrived >> (2 * phone + collector)) & 1) == 1
@@ -39,9 +40,10 @@ test "the rules hold when clocks disagree, and messages are replayed in any orde
   for seed in 0..40 {
     var rng = random.new(seed), sent = List<Message>()
     setup = Setup { phones: 4, collectors: 2 + seed % 2, minimum: 2 }
-    var minutes = List.filled_by(4, _ => Minutes(rng.below(1000)))
-    var cluster = Cluster.new(setup, minutes, edit rng)
+    var cluster = Cluster.new(setup)
     for _ in 0..3 {
+      minutes = List.filled_by(4, _ => Minutes(rng.below(1000)))
+      cluster.start_round(minutes, edit rng)
       steps = rng.between(20, 300)  // A short round is cut off before the nodes are done.
       for step in 0..steps {
         node = rng.choice(setup.nodes()) else panic("there are nodes")
@@ -59,9 +61,6 @@ test "the rules hold when clocks disagree, and messages are replayed in any orde
         expect cluster.outcome() is not :lists_differ
         abandoned += 1
       }
-
-      minutes = List.filled_by(4, _ => Minutes(rng.below(1000)))
-      cluster.next_round(minutes, edit rng)
     }
 
     var lists = Map<(Size, Node), List<Size>>()

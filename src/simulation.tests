@@ -1,0 +1,72 @@
+import ./network { Link, Percent }
+
+type FewMinutes = List<Minutes> where 1 <= it.size <= 6
+type FewCollectors = Int where 2 <= it <= 4
+type SmallMinimum = Int where 2 <= it <= 4
+
+const four_phones = Setup { phones: 4, collectors: 3, minimum: 3 }
+
+fn run_with_cuts(cuts: [Link]) -> RoundResult {
+  var simulation = Simulation.new(four_phones, Faults { cuts }, 1)
+  simulation.run_round([30, 45, 0, 120])
+}
+
+test "a phone that misses one collector is left out by them all" {
+  outcome = Outcome.published([0, 2, 3], 150)
+  expect run_with_cuts([Link { a: :phone(1), b: :collector(2) }])
+    == RoundResult { round: 1, outcome, excluded: [Exclusion { phone: 1, missed: [2] }] }
+}
+
+test "a round is abandoned if each collector has enough phones, but too few reached them all" {
+  cuts = [Link { a: :phone(1), b: :collector(2) }, Link { a: :phone(3), b: :collector(0) }]
+  expect run_with_cuts(cuts).outcome == :too_few([0, 2])
+}
+
+test "a round is abandoned if a collector is cut off from a peer or from the analyst" {
+  expect run_with_cuts([Link { a: :collector(0), b: :collector(2) }]).outcome == :no_verdict([0, 2])
+  expect run_with_cuts([Link { a: :collector(1), b: :analyst }]).outcome == :no_verdict([1])
+}
+
+test "short delays and duplicates exclude nobody" (
+  minutes: FewMinutes,
+  collectors: FewCollectors,
+  minimum: SmallMinimum,
+  duplicates: Percent,
+  seed: Int,
+) {
+  setup = Setup { phones: minutes.size, collectors, minimum }
+  var simulation = Simulation.new(setup, Faults { duplicates, max_delay: 15 }, seed)
+  everyone = List.filled_by(minutes.size, phone => Size(phone))
+  expect simulation.run_round(minutes).outcome
+    == if minutes.size < minimum {
+      Outcome.too_few(everyone)
+    } else {
+      Outcome.published(everyone, minutes.sum())
+    }
+}
+
+test "retries get most rounds through heavy loss" {
+  var simulation = Simulation.new(four_phones, Faults { loss: 20, max_delay: 3 }, 1), complete = 0
+  for _ in 0..50 {
+    if simulation.run_round([30, 45, 0, 120]).outcome is :published(_, 195) { complete += 1 }
+  }
+
+  expect complete >= 45
+}
+
+test "under any faults, a total is exact, and each phone is either counted or excluded" (
+  minutes: FewMinutes,
+  collectors: FewCollectors,
+  faults: Faults,
+  seed: Int,
+) {
+  var simulation =
+    Simulation.new(Setup { phones: minutes.size, collectors, minimum: 2 }, faults, seed)
+  for played in [minutes, minutes.reversed()] {
+    RoundResult { outcome, excluded, .. } = simulation.run_round(played)
+    :published(contributors, total) = outcome else continue
+    expect total == contributors.sum(phone => played[phone])
+    expect (contributors + excluded.map(exclusion => exclusion.phone)).sorted()
+      == List.filled_by(played.size, phone => Size(phone))
+  }
+}
