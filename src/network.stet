@@ -2,8 +2,8 @@
 import random { Rng }
 import ./protocol { Message, Node }
 
-pub type Percent = Int where 0 <= it <= 100, "must be from 0 to 100"
-pub type Delay = Size where it >= 1, "must be at least 1"
+pub type Percent = Int where 0 <= it <= 100
+pub type Delay = Int where 1 <= it <= 1 << 56
 
 // Joins two nodes, in both directions.
 pub data Link { a: Node, b: Node }

@@ -4,9 +4,13 @@ import ./shares { Share, max_phones }
 // Phones and collectors are numbered from 0 here, and from 1 for the user.
 pub type Node = phone(Size) | collector(Size) | analyst
 
-pub type PhoneCount = Int where 1 <= it <= max_phones, "must be from 1 to 1,000,000,000"
-pub type CollectorCount = Size where it >= 2, "must be at least 2, or one would see every count"
-pub type GroupSize = Size where it >= 2, "must be at least 2, or a total could be one player's"
+pub type PhoneCount = Int where 1 <= it <= max_phones
+
+pub type CollectorCount = Int
+  where it >= 2, "must be at least 2, or one would see every count",
+    it <= 1 << 48, "is more than a list can hold"
+
+pub type GroupSize = Int where it >= 2, "must be at least 2, or a total could be one player's"
 
 // What every node knows before the first round.
 pub data Setup { phones: PhoneCount, collectors: CollectorCount, minimum: GroupSize }

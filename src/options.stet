@@ -1,0 +1,30 @@
+// The command line.
+import cli
+import ./network { Delay, Faults, Percent }
+import ./protocol { CollectorCount, GroupSize, PhoneCount, Setup }
+
+pub type RoundCount = Int where it >= 1
+
+// Simulates phones that report their total minutes played, and never one player's figure.
+pub data Options {
+  phones: PhoneCount = 8,          // how many phones take part
+  rounds: RoundCount = 5,          // how many rounds to run
+  collectors: CollectorCount = 3,  // how many collectors share each count
+  minimum: GroupSize = 3,          // the fewest phones that a total may cover
+  seed: Int = 1,                   // the same seed repeats the same run
+  loss: Percent = 0,               // the chance that a message is lost
+  duplicates: Percent = 0,         // the chance that a message arrives twice
+  delay: Delay = 1,                // the longest that a message takes, where a round is 100 ticks
+}
+
+pub Options is cli.Cli {
+  loss as "--loss PERCENT", duplicates as "--duplicates PERCENT", delay as "--delay TICKS"
+}
+
+pub fn Options.setup(self) -> Setup {
+  Setup { phones: @phones, collectors: @collectors, minimum: @minimum }
+}
+
+pub fn Options.faults(self) -> Faults {
+  Faults { loss: @loss, duplicates: @duplicates, max_delay: @delay }
+}

@@ -1,0 +1,55 @@
+// Puts each round's result into words.
+import ./analyst { Outcome }
+import ./protocol { Setup }
+import ./simulation { Exclusion, RoundResult }
+
+pub fn round_lines(ended: RoundResult, setup: Setup) -> List<Text> {
+  var lines: List<Text> = ["Round {ended.round}: {headline(ended.outcome, setup)}"]
+  if ended.outcome is :published(contributors, _) {
+    lines.push("  contributors: {numbered("phone", contributors)}")
+  }
+
+  lines + ended.excluded.map(exclusion_line)
+}
+
+pub fn summary(published: Int, rounds: Int) -> Text {
+  "{rounds.with_noun("round", "rounds")}: {published} published, {rounds - published} abandoned"
+}
+
+fn headline(outcome: Outcome, setup: Setup) -> Text {
+  match outcome {
+    :published(contributors, total) =>
+      "{total.with_noun("minute", "minutes")} from {out_of_all(contributors, setup)}"
+    :too_few(reached) => "abandoned, below the minimum of {setup.minimum}: "
+      + "{out_of_all(reached, setup)} reached every collector"
+    :no_verdict(silent) => "abandoned, no verdict from {numbered("collector", silent)}"
+    :lists_differ => "abandoned, the collectors' lists differ"
+  }
+}
+
+fn out_of_all(phones: [Size], setup: Setup) -> Text {
+  "{phones.size.with_commas()} of {setup.phones.with_noun("phone", "phones")}"
+}
+
+fn exclusion_line(exclusion: Exclusion) -> Text {
+  "  excluded: phone {exclusion.phone + 1} didn't reach {numbered("collector", exclusion.missed)}"
+}
+
+// Names nodes by their ids, which are in increasing order, as in "phones 1-3, 5, 6".
+fn numbered(noun: Str, ids: [Size]) -> Text {
+  if ids.is_empty() { return "no {noun}s" }
+  var parts = List<Text>(), start = 0
+  while start < ids.size {
+    var end = start + 1
+    while end < ids.size and ids[end] == ids[end - 1] + 1 { end += 1 }
+    if end - start >= 3 {
+      parts.push("{ids[start] + 1}-{ids[end - 1] + 1}")
+    } else {
+      for id in ids[start..end] { parts.push("{id + 1}") }
+    }
+
+    start = end
+  }
+
+  "{noun}{if ids.size == 1 { "" } else { "s" }} {parts.join(", ")}"
+}

@@ -1,0 +1,28 @@
+test numbered {
+  "phone", []                           => "no phones"
+  "phone", [0]                          => "phone 1"
+  "phone", [0, 1]                       => "phones 1, 2"
+  "phone", [0, 1, 2, 4, 5, 7, 8, 9, 10] => "phones 1-3, 5, 6, 8-11"
+}
+
+fn lines_for(outcome: Outcome, excluded: [Exclusion] = []) -> List<Text> {
+  round_lines(
+    RoundResult { round: 2, outcome, excluded },
+    Setup { phones: 4, collectors: 3, minimum: 3 },
+  )
+}
+
+test "a total comes with its contributors and the excluded phones" {
+  expect lines_for(:published([0, 2, 3], 1500), [Exclusion { phone: 1, missed: [0, 2] }]) == [
+    "Round 2: 1,500 minutes from 3 of 4 phones",
+    "  contributors: phones 1, 3, 4",
+    "  excluded: phone 2 didn't reach collectors 1, 3",
+  ]
+}
+
+test "an abandoned round says why" {
+  expect lines_for(:too_few([0, 2]))
+    == ["Round 2: abandoned, below the minimum of 3: 2 of 4 phones reached every collector"]
+  expect lines_for(:no_verdict([1])) == ["Round 2: abandoned, no verdict from collector 2"]
+  expect lines_for(:lists_differ) == ["Round 2: abandoned, the collectors' lists differ"]
+}
