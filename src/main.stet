@@ -11,7 +11,7 @@ const max_invented_minutes = 240
 
 fn run(chosen: Options) {
   setup = chosen.setup()
-  var world = Simulation.new(setup, chosen.faults(), chosen.seed)
+  var world = Simulation.new(setup, chosen.faults(), chosen.risks(), chosen.seed)
   var rng = Stream.minutes.rng(chosen.seed), published = 0
   for _ in 0..chosen.rounds {
     minutes = List.filled_by(setup.phones, _ => Minutes(rng.between(0, max_invented_minutes)))

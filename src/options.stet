@@ -1,5 +1,6 @@
 // The command line.
 import cli
+import ./downtime { Risks }
 import ./network { Delay, Faults, Percent }
 import ./protocol { CollectorCount, GroupSize, PhoneCount, Setup }
 
@@ -15,10 +16,16 @@ pub data Options {
   loss: Percent = 0,               // the chance that a message is lost
   duplicates: Percent = 0,         // the chance that a message arrives twice
   delay: Delay = 1,                // the longest that a message takes, where a round is 100 ticks
+  dropouts: Percent = 0,           // the chance that a phone drops out of a round
+  outages: Percent = 0,            // the chance that a collector is down for part of a round
 }
 
 pub Options is cli.Cli {
-  loss as "--loss PERCENT", duplicates as "--duplicates PERCENT", delay as "--delay TICKS"
+  loss as "--loss PERCENT",
+  duplicates as "--duplicates PERCENT",
+  delay as "--delay TICKS",
+  dropouts as "--dropouts PERCENT",
+  outages as "--outages PERCENT"
 }
 
 pub fn Options.setup(self) -> Setup {
@@ -28,3 +35,5 @@ pub fn Options.setup(self) -> Setup {
 pub fn Options.faults(self) -> Faults {
   Faults { loss: @loss, duplicates: @duplicates, max_delay: @delay }
 }
+
+pub fn Options.risks(self) -> Risks { Risks { dropouts: @dropouts, outages: @outages } }

@@ -9,7 +9,16 @@ pub fn round_lines(ended: RoundResult, setup: Setup) -> List<Text> {
     lines.push("  contributors: {numbered("phone", contributors)}")
   }
 
-  lines + ended.excluded.map(exclusion_line)
+  lines.append(ended.excluded.map(exclusion_line))
+  if not ended.dropouts.is_empty() {
+    lines.push("  dropped out: {numbered("phone", ended.dropouts)}")
+  }
+
+  for id, outage in ended.outages {
+    lines.push("  outage: collector {id + 1}, from tick {outage.from} to {outage.until}")
+  }
+
+  lines
 }
 
 pub fn summary(published: Int, rounds: Int) -> Text {

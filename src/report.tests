@@ -1,3 +1,5 @@
+import ./downtime { Outage }
+
 test numbered {
   "phone", []                           => "no phones"
   "phone", [0]                          => "phone 1"
@@ -25,4 +27,18 @@ test "an abandoned round says why" {
     == ["Round 2: abandoned, below the minimum of 3: 2 of 4 phones reached every collector"]
   expect lines_for(:no_verdict([1])) == ["Round 2: abandoned, no verdict from collector 2"]
   expect lines_for(:lists_differ) == ["Round 2: abandoned, the collectors' lists differ"]
+}
+
+test "the nodes that went down are named" {
+  outages = Map.of_pairs([(Size(1), Outage { from: 55, until: 100 })])
+  ended = RoundResult {
+    round: 2,
+    outcome: :no_verdict([1]),
+    excluded: [],
+    dropouts: [0, 3],
+    outages,
+  }
+
+  expect round_lines(ended, Setup { phones: 4, collectors: 3, minimum: 3 })[1..]
+    == ["  dropped out: phones 1, 4", "  outage: collector 2, from tick 55 to 100"]
 }

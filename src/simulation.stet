@@ -2,32 +2,48 @@
 import random { Rng }
 import ./analyst { Outcome }
 import ./cluster { Cluster, is_exact }
+import ./downtime { Downtime, Outage, Risks }
 import ./network { Faults, Network }
 import ./protocol { Message, Node, Setup, retry_ticks, round_ticks }
 import ./shares { Minutes }
 
 // Each use of chance has its own stream of the seed, so that changing one leaves the others alone.
-pub type Stream = minutes | masks | network
+pub type Stream = minutes | masks | network | downtime
 
 pub fn Stream.rng(self, seed: Int) -> Rng { random.stream(seed, Int(self)) }
 
 // A phone whose share some collectors don't hold.
 pub data Exclusion { phone: Size, missed: List<Size> }
 
-pub data RoundResult { round: Size, outcome: Outcome, excluded: List<Exclusion> }
+pub data RoundResult {
+  round: Size,
+  outcome: Outcome,
+  excluded: List<Exclusion>,
+  dropouts: List<Size> = [],
+  outages: Map<Size, Outage> = Map(),  // by collector
+}
 
-pub type Simulation { pub readonly nodes: Cluster, network: Network, masks: Rng }
+pub type Simulation {
+  pub readonly nodes: Cluster,
+  network: Network,
+  risks: Risks,
+  downtime: Downtime = Downtime.all_up(),
+  mask_rng: Rng,
+  downtime_rng: Rng,
+}
   // The cluster's proofs need this: whatever is delivered was really sent.
   claim every packet in @network.packets() { @nodes.has_sent(packet.message) }
   claim every method { @nodes.setup == old @nodes.setup }
 
-pub fn Simulation.new(setup: Setup, faults: Faults, seed: Int) -> Simulation {
+pub fn Simulation.new(setup: Setup, faults: Faults, risks: Risks, seed: Int) -> Simulation {
   claim result.nodes.setup == setup
 
   Simulation {
     nodes: Cluster.new(setup),
     network: Network.new(faults, Stream.network.rng(seed)),
-    masks: Stream.masks.rng(seed),
+    risks,
+    mask_rng: Stream.masks.rng(seed),
+    downtime_rng: Stream.downtime.rng(seed),
   }
 }
 
@@ -36,10 +52,11 @@ pub fn Simulation.run_round(edit self, minutes: [Minutes]) -> RoundResult {
   require minutes.size == @nodes.setup.phones
   claim is_exact(result.outcome, minutes, @nodes.setup.minimum)
 
-  @nodes.start_round(minutes, edit @masks)
+  @nodes.start_round(minutes, edit @mask_rng)
+  @downtime = Downtime.draw(@risks, @nodes.setup, edit @downtime_rng)
   everyone = @nodes.setup.nodes()
   for tick in 0..round_ticks {
-    while @network.next_arrival() is some(message) { @deliver(message) }
+    while @network.next_arrival() is some(message) { @deliver(message, tick) }
     if tick % retry_ticks == 0 {
       for node in everyone { @wake(node, tick) }
     }
@@ -47,19 +64,29 @@ pub fn Simulation.run_round(edit self, minutes: [Minutes]) -> RoundResult {
     @network.pass_tick()
   }
 
-  RoundResult { round: @nodes.round, outcome: @nodes.outcome(), excluded: @exclusions() }
+  RoundResult {
+    round: @nodes.round,
+    outcome: @nodes.outcome(),
+    excluded: @exclusions(),
+    dropouts: @downtime.dropouts(),
+    outages: @downtime.outages,
+  }
 }
 
 fn Simulation.wake(edit self, node: Node, tick: Int) {
   claim @nodes.minutes == old @nodes.minutes
 
-  for message in @nodes.wake(node, tick) { @send(message) }
+  if @downtime.is_down(node, tick) { return }
+  for message in @nodes.wake(node, tick) {
+    if @downtime.allows_send(node) { @send(message) }
+  }
 }
 
-fn Simulation.deliver(edit self, message: Message) {
+fn Simulation.deliver(edit self, message: Message, tick: Int) {
   proved require @nodes.has_sent(message)
   claim @nodes.minutes == old @nodes.minutes
 
+  if @downtime.is_down(message.to, tick) { return }
   if @nodes.deliver(message) is some(reply) { @send(reply) }
 }
 

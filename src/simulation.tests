@@ -7,7 +7,7 @@ type SmallMinimum = Int where 2 <= it <= 4
 const four_phones = Setup { phones: 4, collectors: 3, minimum: 3 }
 
 fn run_with_cuts(cuts: [Link]) -> RoundResult {
-  var simulation = Simulation.new(four_phones, Faults { cuts }, 1)
+  var simulation = Simulation.new(four_phones, Faults { cuts }, Risks {}, 1)
   simulation.run_round([30, 45, 0, 120])
 }
 
@@ -35,7 +35,7 @@ test "short delays and duplicates exclude nobody" (
   seed: Int,
 ) {
   setup = Setup { phones: minutes.size, collectors, minimum }
-  var simulation = Simulation.new(setup, Faults { duplicates, max_delay: 15 }, seed)
+  var simulation = Simulation.new(setup, Faults { duplicates, max_delay: 15 }, Risks {}, seed)
   everyone = List.filled_by(minutes.size, phone => Size(phone))
   expect simulation.run_round(minutes).outcome
     == if minutes.size < minimum {
@@ -46,7 +46,8 @@ test "short delays and duplicates exclude nobody" (
 }
 
 test "retries get most rounds through heavy loss" {
-  var simulation = Simulation.new(four_phones, Faults { loss: 20, max_delay: 3 }, 1), complete = 0
+  var simulation = Simulation.new(four_phones, Faults { loss: 20, max_delay: 3 }, Risks {}, 1)
+  var complete = 0
   for _ in 0..50 {
     if simulation.run_round([30, 45, 0, 120]).outcome is :published(_, 195) { complete += 1 }
   }
@@ -58,10 +59,11 @@ test "under any faults, a total is exact, and each phone is either counted or ex
   minutes: FewMinutes,
   collectors: FewCollectors,
   faults: Faults,
+  risks: Risks,
   seed: Int,
 ) {
   var simulation =
-    Simulation.new(Setup { phones: minutes.size, collectors, minimum: 2 }, faults, seed)
+    Simulation.new(Setup { phones: minutes.size, collectors, minimum: 2 }, faults, risks, seed)
   for played in [minutes, minutes.reversed()] {
     RoundResult { outcome, excluded, .. } = simulation.run_round(played)
     :published(contributors, total) = outcome else continue
@@ -69,4 +71,31 @@ test "under any faults, a total is exact, and each phone is either counted or ex
     expect (contributors + excluded.map(exclusion => exclusion.phone)).sorted()
       == List.filled_by(played.size, phone => Size(phone))
   }
+}
+
+test "a total survives dropouts, and counts those whose shares were all sent" {
+  var simulation =
+    Simulation.new(Setup { ..four_phones, phones: 40 }, Faults {}, Risks { dropouts: 50 }, 1)
+  ended = simulation.run_round(List.filled_by(40, phone => Minutes(phone)))
+  :published(contributors, total) = ended.outcome else panic("half the phones stay up")
+  expect total == contributors.sum()
+  expect ended.excluded.all(exclusion => ended.dropouts.has(exclusion.phone))
+  expect 0 < ended.excluded.size < ended.dropouts.size
+}
+
+test "a round outlives a short outage, but not one that spans the analyst's questions" {
+  var simulation = Simulation.new(four_phones, Faults {}, Risks { outages: 30 }, 1)
+  var survived = 0, abandoned = 0
+  for _ in 0..200 {
+    ended = simulation.run_round([30, 45, 0, 120])
+    if ended.outages.any((_, outage) => outage.from <= 60 and outage.until == 100) {
+      expect ended.outcome is not :published(_, _)
+      abandoned += 1
+    } else if ended.outages.all((_, outage) => outage.from >= 2 and outage.until <= 85) {
+      expect ended.outcome == :published([0, 1, 2, 3], 195)
+      if not ended.outages.is_empty() { survived += 1 }
+    }
+  }
+
+  expect survived > 0 and abandoned > 0
 }

@@ -13,5 +13,5 @@ code=0
 test "$code" = 2
 test ! -s out
 
-"$PROGRAM" --phones 100000 --rounds 1 --loss 5 --duplicates 5 --delay 4 > out
+"$PROGRAM" --phones 100000 --rounds 1 --loss 5 --duplicates 5 --delay 4 --dropouts 10 > out
 grep -qx '1 round: 1 published, 0 abandoned' out

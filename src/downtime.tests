@@ -1,0 +1,22 @@
+test "a phone is down once it has sent its last message" {
+  var downtime = Downtime { sends_left: Map.of_pairs([(1, 2)]) }
+  expect downtime.allows_send(:phone(1)) and not downtime.is_down(:phone(1), 0)
+  expect downtime.allows_send(:phone(1)) and downtime.is_down(:phone(1), 0)
+  expect not downtime.allows_send(:phone(1))
+  expect downtime.allows_send(:phone(0)) and downtime.allows_send(:collector(1))
+}
+
+test "a collector is down only during its outage" {
+  downtime = Downtime { outages: Map.of_pairs([(1, Outage { from: 10, until: 20 })]) }
+  expect [9, 10, 19, 20].map(tick => downtime.is_down(:collector(1), tick))
+    == [false, true, true, false]
+  expect not downtime.is_down(:collector(0), 15) and not downtime.is_down(:phone(1), 15)
+}
+
+test "phones drop out before, between and after their shares" {
+  var rng = random.new(1)
+  setup = Setup { phones: 50, collectors: 3, minimum: 3 }
+  downtime = Downtime.draw(Risks { dropouts: 100 }, setup, edit rng)
+  expect downtime.dropouts().size == 50 and downtime.outages.is_empty()
+  expect Set.of(downtime.sends_left.values()) == Set.of([0, 1, 2, 3])
+}
