@@ -4,27 +4,25 @@
 import cli
 import ./options { Options }
 import ./report
-import ./shares { Minutes }
 import ./simulation { Simulation, Stream }
-
-const max_invented_minutes = 240
 
 fn run(chosen: Options) {
   setup = chosen.setup()
   var world = Simulation.new(setup, chosen.faults(), chosen.risks(), chosen.seed)
   var rng = Stream.minutes.rng(chosen.seed), published = 0
-  for _ in 0..chosen.rounds {
-    minutes = List.filled_by(setup.phones, _ => Minutes(rng.between(0, max_invented_minutes)))
+  for round in 0..chosen.round_count() {
+    minutes = chosen.minutes(round, edit rng)
     ended = world.run_round(minutes)
     if ended.outcome is :published(_, _) { published += 1 }
     for line in report.round_lines(ended, setup) { Console.print(line) }
   }
 
-  Console.print(report.summary(published, chosen.rounds))
+  Console.print(report.summary(published, chosen.round_count()))
 }
 
 fn main() -> u8 {
   chosen = cli.read<Options>("totals") catch e { return cli.report(e) }
+  if chosen.cut_problem() is some(problem) { return cli.report(cli.invalid("totals", problem)) }
   run(chosen)
   0
 }

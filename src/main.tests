@@ -41,3 +41,51 @@ test "settings that would expose a player, or make no sense, are refused" with s
     expect_refusal("--delay 0", "--delay")
   })
 }
+
+test "it totals the given counts, a round for each list" with scenarios {
+  with_tool(() => {
+    expect run_command("--counts 30,45,0,120 --counts 1,2,999999999,4 --cut p2:c3")
+      == CommandResult {
+        stdout: """
+          Round 1: 150 minutes from 3 of 4 phones
+            contributors: phones 1, 3, 4
+            excluded: phone 2 didn't reach collector 3
+          Round 2: 1,000,000,004 minutes from 3 of 4 phones
+            contributors: phones 1, 3, 4
+            excluded: phone 2 didn't reach collector 3
+          2 rounds: 2 published, 0 abandoned
+
+          """,
+      }
+  })
+}
+
+test "cuts can abandon a round in either way" with scenarios {
+  with_tool(() => {
+    expect run_command("--counts 30,45,0 --cut c1:p3").stdout.starts_with(
+      "Round 1: abandoned, below the minimum of 3: 2 of 3 phones reached every collector\n"
+    )
+    expect run_command("--counts 30,45,0 --cut c2:analyst").stdout
+      .starts_with("Round 1: abandoned, no verdict from collector 2\n")
+  })
+}
+
+test "bad counts and cuts are refused" with scenarios {
+  with_tool(() => {
+    for counts in ["1,,2", "1,-2", "1,1000000000", "many"] {
+      expect_refusal("--counts {counts}", "must be minutes from 0 to 999999999")
+    }
+
+    expect_refusal("--counts 1,2 --counts 1,2,3", "as many phones")
+    expect_refusal("--counts 1,2 --rounds 2", "--counts replaces")
+    expect_refusal("--counts 1,2 --phones 2", "--counts replaces")
+    for cut in ["p1", "p0:c1", "x1:c1", "p1:c1:c2"] {
+      expect_refusal("--cut {cut}", "must name two nodes")
+    }
+
+    expect_refusal("--cut p9:c1", "there's no phone 9")
+    expect_refusal("--cut p1:c4", "there's no collector 4")
+    expect_refusal("--cut p1:p2", "no link between phone 1 and phone 2")
+    expect_refusal("--cut c1:c1", "no link between collector 1 and collector 1")
+  })
+}

@@ -1,39 +1,132 @@
-// The command line.
+// The command line, and the counts and faults that it asks for.
 import cli
+import random { Rng }
 import ./downtime { Risks }
-import ./network { Delay, Faults, Percent }
-import ./protocol { CollectorCount, GroupSize, PhoneCount, Setup }
+import ./network { Delay, Faults, Link, Percent }
+import ./protocol { CollectorCount, GroupSize, Node, PhoneCount, Setup }
+import ./shares { Minutes, max_phones }
+
+const default_phones = 8
+const default_rounds = 5
+const max_invented_minutes = 240
 
 pub type RoundCount = Int where it >= 1
 
 // Simulates phones that report their total minutes played, and never one player's figure.
 pub data Options {
-  phones: PhoneCount = 8,          // how many phones take part
-  rounds: RoundCount = 5,          // how many rounds to run
+  phones: PhoneCount?,  // how many phones take part, or else 8
+  rounds: RoundCount?,  // how many rounds to run, or else 5
+  counts: List<Counts>,  // one round's minutes for each phone, in place of invented ones
   collectors: CollectorCount = 3,  // how many collectors share each count
-  minimum: GroupSize = 3,          // the fewest phones that a total may cover
-  seed: Int = 1,                   // the same seed repeats the same run
-  loss: Percent = 0,               // the chance that a message is lost
-  duplicates: Percent = 0,         // the chance that a message arrives twice
-  delay: Delay = 1,                // the longest that a message takes, where a round is 100 ticks
-  dropouts: Percent = 0,           // the chance that a phone drops out of a round
-  outages: Percent = 0,            // the chance that a collector is down for part of a round
+  minimum: GroupSize = 3,  // the fewest phones that a total may cover
+  seed: Int = 1,  // the same seed repeats the same run
+  loss: Percent = 0,  // the chance that a message is lost
+  duplicates: Percent = 0,  // the chance that a message arrives twice
+  delay: Delay = 1,  // the longest that a message takes, where a round is 100 ticks
+  dropouts: Percent = 0,  // the chance that a phone drops out of a round
+  outages: Percent = 0,  // the chance that a collector is down for part of a round
+  cuts: List<Cut>,  // a link that carries nothing, such as p2:c3, c1:c2 or c1:analyst
 }
+  where counts.is_empty() or (phones is none and rounds is none),
+    "--counts replaces --phones and --rounds",
+    counts.all(round => round.minutes.size == counts[0].minutes.size),
+    "every --counts must list as many phones"
 
 pub Options is cli.Cli {
+  counts as "--counts N,N,...",
   loss as "--loss PERCENT",
   duplicates as "--duplicates PERCENT",
   delay as "--delay TICKS",
   dropouts as "--dropouts PERCENT",
-  outages as "--outages PERCENT"
+  outages as "--outages PERCENT",
+  cuts as "--cut NODE:NODE"
 }
 
 pub fn Options.setup(self) -> Setup {
-  Setup { phones: @phones, collectors: @collectors, minimum: @minimum }
+  phones = @counts.first()?.minutes.size else @phones else default_phones
+  Setup { phones, collectors: @collectors, minimum: @minimum }
+}
+
+pub fn Options.round_count(self) -> Int {
+  if @counts.is_empty() { @rounds else default_rounds } else { @counts.size }
+}
+
+// What each phone played in the round at this index.
+pub fn Options.minutes(self, index: Int, edit rng: Rng) -> List<Minutes> {
+  if not @counts.is_empty() { return @counts[index].minutes }
+  List.filled_by(@setup().phones, _ => Minutes(rng.between(0, max_invented_minutes)))
 }
 
 pub fn Options.faults(self) -> Faults {
-  Faults { loss: @loss, duplicates: @duplicates, max_delay: @delay }
+  Faults {
+    loss: @loss,
+    duplicates: @duplicates,
+    max_delay: @delay,
+    cuts: @cuts.map(cut => cut.link),
+  }
 }
 
 pub fn Options.risks(self) -> Risks { Risks { dropouts: @dropouts, outages: @outages } }
+
+// A cut that would do nothing is surely a slip, so this says what's wrong with the first such one.
+pub fn Options.cut_problem(self) -> LogLine? {
+  for cut in @cuts {
+    Link { a, b } = cut.link
+    for node in [a, b] {
+      if not @setup().has(node) { return "--cut: there's no {node}" }
+    }
+
+    if a == b or (a is not :collector(_) and b is not :collector(_)) {
+      return "--cut: there's no link between {a} and {b}"
+    }
+  }
+
+  none
+}
+
+pub data Counts { minutes: List<Minutes> } where 1 <= minutes.size <= max_phones
+
+pub Counts is Shown {
+  fn text(self) -> Text { @minutes.map(played => "{played}").join(",") }
+}
+
+pub Counts is FromText {
+  misfit = "must be minutes from 0 to 999999999, as in 30,0,125"
+
+  fn read(text: Str) -> Counts? {
+    var minutes = List<Minutes>()
+    for number in text.split(',') { minutes.push(try Minutes.of(try number.to_int())) }
+    if minutes.size > max_phones { none } else { Counts { minutes } }
+  }
+}
+
+pub data Cut { link: Link }
+
+pub Cut is Shown {
+  fn text(self) -> Text { "{short_name(@link.a)}:{short_name(@link.b)}" }
+}
+
+pub Cut is FromText {
+  misfit = "must name two nodes, as in p2:c3 or c1:analyst"
+
+  fn read(text: Str) -> Cut? {
+    (a, b) = text.cut(':')
+    Cut { link: Link { a: try parse_node(a), b: try parse_node(try b) } }
+  }
+}
+
+fn short_name(node: Node) -> Text {
+  match node {
+    :phone(id) => "p{id + 1}"
+    :collector(id) => "c{id + 1}"
+    :analyst => "analyst"
+  }
+}
+
+fn parse_node(name: Str) -> Node? {
+  if name == "analyst" { return :analyst }
+  if name.strip_prefix("p") is some(number) { return :phone(try parse_id(number)) }
+  :collector(try parse_id(try name.strip_prefix("c")))
+}
+
+fn parse_id(digits: Str) -> Size? { Size.of(try Size.of(try digits.parse_digits(10)) - 1) }

@@ -4,6 +4,16 @@ import ./shares { Share, max_phones }
 // Phones and collectors are numbered from 0 here, and from 1 for the user.
 pub type Node = phone(Size) | collector(Size) | analyst
 
+pub Node is Shown {
+  fn text(self) -> LogLine {
+    match self {
+      :phone(id) => "phone {id + 1}"
+      :collector(id) => "collector {id + 1}"
+      :analyst => "analyst"
+    }
+  }
+}
+
 pub type PhoneCount = Int where 1 <= it <= max_phones
 
 pub type CollectorCount = Int
@@ -19,6 +29,14 @@ pub fn Setup.nodes(self) -> List<Node> {
   List.filled_by(@phones, id => Node.phone(id))
     + List.filled_by(@collectors, id => Node.collector(id))
     + [Node.analyst]
+}
+
+pub fn Setup.has(self, node: Node) -> Bool {
+  match node {
+    :phone(id) => id < @phones
+    :collector(id) => id < @collectors
+    :analyst => true
+  }
 }
 
 // The phones whose shares a collector held when it closed.
