@@ -5,6 +5,7 @@ import cli
 import ./options { Options }
 import ./report
 import ./simulation { Simulation, Stream }
+import ./transcript
 
 fn run(chosen: Options) {
   setup = chosen.setup()
@@ -12,8 +13,12 @@ fn run(chosen: Options) {
   var rng = Stream.minutes.rng(chosen.seed), published = 0
   for round in 0..chosen.round_count() {
     minutes = chosen.minutes(round, edit rng)
-    ended = world.run_round(minutes)
+    ended = world.run_round(minutes, chosen.trace)
     if ended.outcome is :published(_, _) { published += 1 }
+    if chosen.trace {
+      for line in transcript.round_lines(ended, minutes, world.nodes.phones) { Console.print(line) }
+    }
+
     for line in report.round_lines(ended, setup) { Console.print(line) }
   }
 

@@ -89,3 +89,13 @@ test "bad counts and cuts are refused" with scenarios {
     expect_refusal("--cut c1:c1", "no link between collector 1 and collector 1")
   })
 }
+
+test "a trace shows the messages, and doesn't change the run" with scenarios {
+  with_tool(() => {
+    faults = "--rounds 2 --loss 30 --duplicates 20 --delay 9 --dropouts 20 --outages 30"
+    traced = run_command("{faults} --trace").stdout.lines().map(line => copy line)
+    expect traced.any(line => line.contains("phone 1 -> collector 1: share "))
+    expect traced.filter(line => not line.starts_with("|")).join("\n") + "\n"
+      == run_command(faults).stdout
+  })
+}

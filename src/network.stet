@@ -15,8 +15,8 @@ pub data Faults {
   cuts: List<Link> = [],
 }
 
-// What the network did with a message.
-pub type Fate = carried | doubled | lost | cut
+// Why a message didn't get through.
+pub type Loss = by_chance | link_cut | receiver_down
 
 // `order` breaks ties, so that messages which are due together arrive as they were sent.
 pub data Packet { due: Int, order: Int, message: Message }
@@ -41,17 +41,17 @@ pub spec fn Network.carries(self, message: Message) -> Bool {
   any packet in @packets() { identical(packet.message, message) }
 }
 
-pub fn Network.send(edit self, message: Message) -> Fate {
+// Returns none if the message is on its way.
+pub fn Network.send(edit self, message: Message) -> Loss? {
   claim every packet in @packets() {
     identical(packet.message, message) or (old self).carries(packet.message)
   }
 
-  if @faults.cuts.any(link => link.joins(message.from, message.to)) { return :cut }
-  if happens(@faults.loss, edit @rng) { return :lost }
+  if @faults.cuts.any(link => link.joins(message.from, message.to)) { return :link_cut }
+  if happens(@faults.loss, edit @rng) { return :by_chance }
   @launch(message)
-  if not happens(@faults.duplicates, edit @rng) { return :carried }
-  @launch(message)
-  :doubled
+  if happens(@faults.duplicates, edit @rng) { @launch(message) }
+  none
 }
 
 // Takes out the next message that has arrived by now.

@@ -26,6 +26,7 @@ pub data Options {
   dropouts: Percent = 0,  // the chance that a phone drops out of a round
   outages: Percent = 0,  // the chance that a collector is down for part of a round
   cuts: List<Cut>,  // a link that carries nothing, such as p2:c3, c1:c2 or c1:analyst
+  trace: Bool = false,  // also show each phone's secret, and every message
 }
   where counts.is_empty() or (phones is none and rounds is none),
     "--counts replaces --phones and --rounds",

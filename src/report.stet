@@ -45,7 +45,7 @@ fn exclusion_line(exclusion: Exclusion) -> Text {
 }
 
 // Names nodes by their ids, which are in increasing order, as in "phones 1-3, 5, 6".
-fn numbered(noun: Str, ids: [Size]) -> Text {
+pub fn numbered(noun: Str, ids: [Size]) -> Text {
   if ids.is_empty() { return "no {noun}s" }
   var parts = List<Text>(), start = 0
   while start < ids.size {

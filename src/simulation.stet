@@ -3,7 +3,7 @@ import random { Rng }
 import ./analyst { Outcome }
 import ./cluster { Cluster, is_exact }
 import ./downtime { Downtime, Outage, Risks }
-import ./network { Faults, Network }
+import ./network { Faults, Loss, Network }
 import ./protocol { Message, Node, Setup, retry_ticks, round_ticks }
 import ./shares { Minutes }
 
@@ -15,12 +15,16 @@ pub fn Stream.rng(self, seed: Int) -> Rng { random.stream(seed, Int(self)) }
 // A phone whose share some collectors don't hold.
 pub data Exclusion { phone: Size, missed: List<Size> }
 
+// A message arrived or was lost at this tick.
+pub data Event { tick: Int, message: Message, loss: Loss? }
+
 pub data RoundResult {
   round: Size,
   outcome: Outcome,
   excluded: List<Exclusion>,
   dropouts: List<Size> = [],
   outages: Map<Size, Outage> = Map(),  // by collector
+  events: List<Event> = [],            // only if the round was traced
 }
 
 pub type Simulation {
@@ -30,6 +34,7 @@ pub type Simulation {
   downtime: Downtime = Downtime.all_up(),
   mask_rng: Rng,
   downtime_rng: Rng,
+  events: List<Event>? = none,  // while a round is being traced
 }
   // The cluster's proofs need this: whatever is delivered was really sent.
   claim every packet in @network.packets() { @nodes.has_sent(packet.message) }
@@ -48,12 +53,13 @@ pub fn Simulation.new(setup: Setup, faults: Faults, risks: Risks, seed: Int) -> 
 }
 
 // Runs the next round, in which each phone has played its entry in `minutes`.
-pub fn Simulation.run_round(edit self, minutes: [Minutes]) -> RoundResult {
+pub fn Simulation.run_round(edit self, minutes: [Minutes], is_traced: Bool = false) -> RoundResult {
   require minutes.size == @nodes.setup.phones
   claim is_exact(result.outcome, minutes, @nodes.setup.minimum)
 
   @nodes.start_round(minutes, edit @mask_rng)
   @downtime = Downtime.draw(@risks, @nodes.setup, edit @downtime_rng)
+  if is_traced { @events = List<Event>() }
   everyone = @nodes.setup.nodes()
   for tick in 0..round_ticks {
     while @network.next_arrival() is some(message) { @deliver(message, tick) }
@@ -70,6 +76,7 @@ pub fn Simulation.run_round(edit self, minutes: [Minutes]) -> RoundResult {
     excluded: @exclusions(),
     dropouts: @downtime.dropouts(),
     outages: @downtime.outages,
+    events: @events.take() else [],
   }
 }
 
@@ -78,7 +85,7 @@ fn Simulation.wake(edit self, node: Node, tick: Int) {
 
   if @downtime.is_down(node, tick) { return }
   for message in @nodes.wake(node, tick) {
-    if @downtime.allows_send(node) { @send(message) }
+    if @downtime.allows_send(node) { @send(message, tick) }
   }
 }
 
@@ -86,15 +93,20 @@ fn Simulation.deliver(edit self, message: Message, tick: Int) {
   proved require @nodes.has_sent(message)
   claim @nodes.minutes == old @nodes.minutes
 
-  if @downtime.is_down(message.to, tick) { return }
-  if @nodes.deliver(message) is some(reply) { @send(reply) }
+  if @downtime.is_down(message.to, tick) { return @record(tick, message, :receiver_down) }
+  @record(tick, message, none)
+  if @nodes.deliver(message) is some(reply) { @send(reply, tick) }
 }
 
-fn Simulation.send(edit self, message: Message) {
+fn Simulation.send(edit self, message: Message, tick: Int) {
   proved require @nodes.has_sent(message)
   claim identical(@nodes, old @nodes)
 
-  _ = @network.send(message)
+  if @network.send(message) is some(loss) { @record(tick, message, loss) }
+}
+
+fn Simulation.record(edit self, tick: Int, message: Message, loss: Loss?) {
+  if edit @events is some(events) { events.push(Event { tick, message, loss }) }
 }
 
 // This looks inside the collectors, which the analyst can't do.
