@@ -74,3 +74,19 @@ test "the rules hold when clocks disagree, and messages are replayed in any orde
 
   expect published >= 20 and abandoned >= 5
 }
+
+test "even if every count is the same, each collector's shares are all new and evenly spread" {
+  var rng = random.new(1), cluster = Cluster.new(Setup { phones: 500, collectors: 3, minimum: 2 })
+  var seen = Set<Share>(), tenths = Map<(Int, Int), Int>()
+  for _ in 0..2 {
+    cluster.start_round(List.filled(500, Minutes(30)), edit rng)
+    for each_phone in cluster.phones {
+      for collector, share in each_phone.shares {
+        expect seen.add(share)
+        tenths.increment((collector, share / (modulus / 10)))
+      }
+    }
+  }
+
+  expect tenths.size == 30 and tenths.all((_, count) => 60 <= count <= 140)
+}

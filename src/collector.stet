@@ -83,6 +83,16 @@ pub fn Collector.wake(edit self, tick: Int) -> List<Message> {
 
 // Returns the reply, if there's one to give yet.
 pub fn Collector.receive(edit self, message: Message) -> Message? {
+  // A share is taken if it's for this round and the collector hasn't closed, and is never dropped.
+  claim every phone: Size {
+    @held.has(phone)
+      == ((old @held).has(phone)
+        or (message.round == @round
+          and message.from == :phone(phone)
+          and message.body is :share(_)
+          and (old @rosters)[@id] is none))
+  }
+
   if message.round != @round { return none }
   match (message.from, message.body) {
     (:phone(phone), :share(share)) if @roster() is none => {
