@@ -22,14 +22,15 @@ pub fn round_lines(ended: RoundResult, setup: Setup) -> List<Text> {
 }
 
 pub fn summary(published: Int, rounds: Int) -> Text {
-  "{rounds.with_noun("round", "rounds")}: {published} published, {rounds - published} abandoned"
+  "{rounds.with_noun("round", "rounds")}: {published.with_commas()} published, "
+    + "{(rounds - published).with_commas()} abandoned"
 }
 
 fn headline(outcome: Outcome, setup: Setup) -> Text {
   match outcome {
     :published(contributors, total) =>
       "{total.with_noun("minute", "minutes")} from {out_of_all(contributors, setup)}"
-    :too_few(reached) => "abandoned, below the minimum of {setup.minimum}: "
+    :too_few(reached) => "abandoned, below the minimum of {setup.minimum.with_commas()}: "
       + "{out_of_all(reached, setup)} reached every collector"
     :no_verdict(silent) => "abandoned, no verdict from {numbered("collector", silent)}"
     :lists_differ => "abandoned, the collectors' lists differ"

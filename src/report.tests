@@ -42,3 +42,5 @@ test "the nodes that went down are named" {
   expect round_lines(ended, Setup { phones: 4, collectors: 3, minimum: 3 })[1..]
     == ["  dropped out: phones 1, 4", "  outage: collector 2, from tick 55 to 100"]
 }
+
+expect summary(1200, 3000) == "3,000 rounds: 1,200 published, 1,800 abandoned"

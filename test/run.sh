@@ -15,3 +15,9 @@ test ! -s out
 
 "$PROGRAM" --phones 100000 --rounds 1 --loss 5 --duplicates 5 --delay 4 --dropouts 10 > out
 grep -qx '1 round: 1 published, 0 abandoned' out
+
+# About as many of the largest count as fit in one argument.
+counts=$(yes 999999999 | head -n 10000 | paste -sd , -)
+"$PROGRAM" --counts "$counts" --collectors 5 --cut p7:c5 > out
+grep -qx 'Round 1: 9,998,999,990,001 minutes from 9,999 of 10,000 phones' out
+grep -qx '  contributors: phones 1-6, 8-10000' out
