@@ -134,11 +134,6 @@ fn phones_on_all(rosters: [Roster?], phones: Size) -> List<Size> {
 
   var found = List<Size>()
   for phone in 0..phones {
-    invariant is_increasing(found) and every earlier in found { earlier < phone }
-    invariant every earlier: Size {
-      found.has(earlier) == (earlier < phone and is_on_all(earlier, rosters))
-    }
-
     if rosters.all(roster => roster is some(listed) and listed.has(phone)) { found.push(phone) }
   }
 

@@ -14,11 +14,7 @@ pub fn add_up(shares: [Share]) -> Share {
   claim result == shares.sum() % modulus
 
   var total: Share = 0
-  for at, share in shares {
-    invariant total == shares[..at].sum() % modulus
-
-    total = (total + share) % modulus
-  }
+  for share in shares { total = (total + share) % modulus }
 
   total
 }

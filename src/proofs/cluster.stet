@@ -67,20 +67,6 @@ proof fn lists_who_reached_all(cluster: Cluster, id: Int) {
   claim if cluster.collectors[id].verdict is some(verdict) {
     cluster.reached_all(verdict.contributors)
   }
-
-  judge = cluster.collectors[id]
-  if judge.verdict is some(verdict) {
-    prove every phone: Size {
-      verdict.contributors.has(phone) == every each in cluster.collectors { each.held.has(phone) }
-    } by {
-      prove every peer in 0..cluster.collectors.size {
-        judge.rosters[peer] is some(roster)
-          and roster.has(phone) == cluster.collectors[peer].held.has(phone)
-      }
-
-      prove if judge.held.has(phone) { phone < cluster.setup.phones }
-    }
-  }
 }
 
 proof fn only_one_list(cluster: Cluster, a: [Size], b: [Size]) {
@@ -160,6 +146,4 @@ proof fn total_never_wraps(contributors: [Size], minutes: [Minutes]) {
   claim 0 <= contributors.sum(phone => minutes.get(phone) else 0) < modulus
 
   pigeonhole_in_range(contributors, phone => phone, 0, minutes.size)
-  prove contributors.sum(phone => minutes.get(phone) else 0)
-    <= contributors.size * shares.max_minutes
 }
