@@ -16,3 +16,20 @@
 3. A collector never releases sums for two different contributor lists in the same round.
 4. A phone is counted if its shares reached every collector in time, and is excluded otherwise.
 5. Unless every collector gives up its share, nobody can tell from the shares what a player played.
+
+## Other rules
+- A count is from 0 to 999,999,999 minutes, and there are at most a billion phones. Shares are added
+  modulo 10^18, and these limits keep a total from wrapping. Invented counts are from 0 to 240.
+- There are at least 2 collectors, since a lone one would see every count.
+- Every 5 ticks, a node repeats whatever hasn't been answered. Phones do so before tick 40,
+  collectors from tick 40, and the analyst from tick 60.
+- A collector that's down at tick 40 closes when it next wakes, and takes shares until then.
+- An abandoned round isn't tried again. Each round has its own counts and shares, and a message from
+  an earlier round is ignored.
+- One collector's verdict of too few is enough to give that as the reason, even if others are silent.
+- A phone that drops out first sends none, some or all of its shares, and is back for the next round.
+  An outage ends with its round at the latest. A cut lasts the whole run, in both directions.
+- Exclusions, dropouts and outages are printed from the simulator's view, even for an abandoned
+  round. The analyst itself only learns the contributors and the collectors' sums.
+- The exit code is 0 even if rounds are abandoned, and 2 for a bad command line, which includes a
+  cut of a link that doesn't exist.
