@@ -38,7 +38,8 @@ choose the counts and the broken links. Add `--trace` to see each phone's shares
       excluded: phone 2 didn't reach collector 3
     1 round: 1 published, 0 abandoned
 
-A round of a million phones takes about 11 seconds and 600 MB.
+A round of a million phones takes about 11 seconds and 600 MB. Memory grows with phones times
+collectors, so it runs out long before the largest numbers that the options accept.
 
 ## What's proved
 
@@ -56,7 +57,7 @@ reordered or held over to a later round, and whenever each node wakes.
 
 ## What's only tested
 
-- That retries get rounds through, and that a big enough group is always published if nothing's lost.
+- That retries get rounds through, and that every phone is counted if nothing is lost or very late.
 - That the random numbers behind the shares are fresh and evenly spread.
 - Reading the options, how often each fault happens, and the printed report and trace, including
   the lines that explain exclusions.
