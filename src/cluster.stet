@@ -5,6 +5,7 @@ part proofs/cluster
 import random { Rng }
 import ./analyst { Analyst, Outcome }
 import ./collector { Collector }
+import ./masks { Dealer, nth_draw }
 import ./phone { Phone }
 import ./protocol { Message, Node, Roster, Setup, Verdict, is_increasing }
 import ./shares { Minutes, Share, modulus }
@@ -15,6 +16,7 @@ pub type Cluster {
   pub readonly phones: List<Phone> = [],
   pub readonly collectors: List<Collector>,
   analyst: Analyst,
+  pub readonly dealer: Dealer,
   pub readonly minutes: ProofOnly<List<Minutes>> = proof_only([]),  // what each phone really played
   pub readonly sent: ProofOnly<List<Message>> = proof_only([]),     // every message of every round
 }
@@ -27,6 +29,12 @@ pub type Cluster {
   // No collector ever sends two different verdicts in one round.
   claim every a in @sent {
     every b in @sent { is_consistent(a, b) }
+  }
+  // Every mask of every round is a draw of its own, from one generator that never starts again.
+  claim every each in @phones { has_own_masks(each, @setup, @dealer.origin) }
+  claim @dealer.dealt == first_draw(@setup, @round + 1, 0)
+  claim every method {
+    @dealer.origin == old @dealer.origin and @round >= old @round
   }
   claim every method { @setup == old @setup }
   // The rest is what the proofs need. What any node has heard is true of the node that said it.
@@ -46,22 +54,50 @@ spec fn is_consistent(a: Message, b: Message) -> Bool {
   }
 }
 
-// It's in round 0, in which no phone takes part.
-pub fn Cluster.new(setup: Setup) -> Cluster {
-  claim result.setup == setup
+// All of a phone's shares but the last are the draws that are set aside for it in its round.
+spec fn has_own_masks(sender: Phone, setup: Setup, origin: Rng) -> Bool {
+  every to in 0..sender.shares.size - 1 {
+    sender.shares[to] == nth_draw(origin, first_draw(setup, sender.round, sender.id) + to)
+  }
+}
 
-  Cluster { setup, collectors: new_collectors(0, setup), analyst: Analyst.new(0, setup) }
+spec fn first_draw(setup: Setup, round: Int, phone: Int) -> Int {
+  ((round - 1) * setup.phones + phone) * (setup.collectors - 1)
+}
+
+// Says which mask is meant: the one that a phone sends to a collector in a round.
+pub spec data MaskUse { round: Size, phone: Size, to: Size }
+
+// No draw is set aside twice, whether for one phone, for two phones or in two rounds.
+pub proof fn no_draw_is_shared(setup: Setup, a: MaskUse, b: MaskUse) {
+  require a.phone < setup.phones, a.to < setup.collectors - 1
+  require b.phone < setup.phones, b.to < setup.collectors - 1
+  require a != b
+
+  claim first_draw(setup, a.round, a.phone) + a.to != first_draw(setup, b.round, b.phone) + b.to
+}
+
+// It's in round 0, in which no phone takes part. Every mask will come from `mask_rng`.
+pub fn Cluster.new(setup: Setup, mask_rng: Rng) -> Cluster {
+  claim result.setup == setup and result.round == 0 and result.dealer.origin == mask_rng
+
+  Cluster {
+    setup,
+    collectors: new_collectors(0, setup),
+    analyst: Analyst.new(0, setup),
+    dealer: Dealer.new(mask_rng),
+  }
 }
 
 // Each phone has played its entry in `minutes`. Every node starts afresh, though messages from
 // earlier rounds may still arrive.
-pub fn Cluster.start_round(edit self, minutes: [Minutes], edit rng: Rng) {
+pub fn Cluster.start_round(edit self, minutes: [Minutes]) {
   require minutes.size == @setup.phones
-  claim @minutes == minutes and identical(@sent, old @sent)
+  claim @round == old @round + 1 and @minutes == minutes and identical(@sent, old @sent)
 
   @round += 1
   @minutes = proof_only(minutes)
-  @phones = new_phones(@round, @setup, minutes, edit rng)
+  @phones = new_phones(@round, @setup, minutes, edit @dealer)
   @collectors = new_collectors(@round, @setup)
   @analyst = Analyst.new(@round, @setup)
 }
@@ -150,13 +186,17 @@ pub spec fn is_exact(outcome: Outcome, minutes: [Minutes], minimum: Int) -> Bool
   }
 }
 
-fn new_phones(round: Size, setup: Setup, minutes: [Minutes], edit rng: Rng) -> List<Phone> {
+fn new_phones(round: Size, setup: Setup, minutes: [Minutes], edit dealer: Dealer) -> List<Phone> {
+  proved require minutes.size == setup.phones and dealer.dealt == first_draw(setup, round, 0)
   claim are_dealt(result, round, setup, minutes)
+  claim every each in result { has_own_masks(each, setup, dealer.origin) }
+  claim dealer.dealt == first_draw(setup, round + 1, 0) and dealer.origin == old dealer.origin
 
   var phones = List<Phone>()
   for id, played in minutes {
-    masks = List.filled_by(setup.collectors - 1, _ => Share(rng.below(modulus)))
-    phones.push(Phone.new(id, round, played, masks))
+    invariant dealer.dealt == first_draw(setup, round, id)
+
+    phones.push(Phone.new(id, round, played, dealer.deal(setup.collectors - 1)))
   }
 
   phones

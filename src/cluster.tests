@@ -14,9 +14,8 @@ fn Cluster.exchange(edit self, tick: Int, arrives: fn(Message) -> Bool) {
 test "whichever shares arrive, the total is for just the phones that reached both collectors" {
   minutes: List<Minutes> = [1, 20, 0, max_minutes]
   for arrived in 0..256 {  // a bit for each share
-    var rng = random.new(arrived)
-    var cluster = Cluster.new(Setup { phones: 4, collectors: 2, minimum: 2 })
-    cluster.start_round(minutes, edit rng)
+    var cluster = Cluster.new(Setup { phones: 4, collectors: 2, minimum: 2 }, random.new(arrived))
+    cluster.start_round(minutes)
     for tick in [0, 40, 45, 60] {
       cluster.exchange(tick, message => match (message.from, message.to) {
         (:phone(phone), :collector(collector)) => ((arrived >> (2 * phone + collector)) & 1) == 1
@@ -40,10 +39,10 @@ test "the rules hold when clocks disagree, and messages are replayed in any orde
   for seed in 0..40 {
     var rng = random.new(seed), sent = List<Message>()
     setup = Setup { phones: 4, collectors: 2 + seed % 2, minimum: 2 }
-    var cluster = Cluster.new(setup)
+    var cluster = Cluster.new(setup, random.stream(seed, 1))
     for _ in 0..3 {
       minutes = List.filled_by(4, _ => Minutes(rng.below(1000)))
-      cluster.start_round(minutes, edit rng)
+      cluster.start_round(minutes)
       steps = rng.between(20, 300)  // A short round is cut off before the nodes are done.
       for step in 0..steps {
         node = rng.choice(setup.nodes()) else panic("there are nodes")
@@ -76,10 +75,10 @@ test "the rules hold when clocks disagree, and messages are replayed in any orde
 }
 
 test "even if every count is the same, each collector's shares are all new and evenly spread" {
-  var rng = random.new(1), cluster = Cluster.new(Setup { phones: 500, collectors: 3, minimum: 2 })
+  var cluster = Cluster.new(Setup { phones: 500, collectors: 3, minimum: 2 }, random.new(1))
   var seen = Set<Share>(), tenths = Map<(Int, Int), Int>()
   for _ in 0..2 {
-    cluster.start_round(List.filled(500, Minutes(30)), edit rng)
+    cluster.start_round(List.filled(500, Minutes(30)))
     for each_phone in cluster.phones {
       for collector, share in each_phone.shares {
         expect seen.add(share)

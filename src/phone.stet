@@ -18,6 +18,7 @@ pub type Phone {
 // `masks` has a random number for every collector but the last. The count itself isn't kept.
 pub fn Phone.new(id: Size, round: Size, minutes: Minutes, masks: [Share]) -> Phone {
   claim result.id == id and result.round == round
+  claim result.shares == shares.split(minutes, masks)
   claim result.shares.size == masks.size + 1 and result.shares.sum() % modulus == minutes
 
   parts = shares.split(minutes, masks)

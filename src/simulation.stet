@@ -32,22 +32,22 @@ pub type Simulation {
   network: Network,
   risks: Risks,
   downtime: Downtime = Downtime.all_up(),
-  mask_rng: Rng,
   downtime_rng: Rng,
   events: List<Event>? = none,  // while a round is being traced
 }
   // The cluster's proofs need this: whatever is delivered was really sent.
   claim every packet in @network.packets() { @nodes.has_sent(packet.message) }
-  claim every method { @nodes.setup == old @nodes.setup }
+  claim every method {
+    @nodes.setup == old @nodes.setup and @nodes.dealer.origin == old @nodes.dealer.origin
+  }
 
 pub fn Simulation.new(setup: Setup, faults: Faults, risks: Risks, seed: Int) -> Simulation {
-  claim result.nodes.setup == setup
+  claim result.nodes.setup == setup and result.nodes.dealer.origin == Stream.masks.rng(seed)
 
   Simulation {
-    nodes: Cluster.new(setup),
+    nodes: Cluster.new(setup, Stream.masks.rng(seed)),
     network: Network.new(faults, Stream.network.rng(seed)),
     risks,
-    mask_rng: Stream.masks.rng(seed),
     downtime_rng: Stream.downtime.rng(seed),
   }
 }
@@ -57,7 +57,10 @@ pub fn Simulation.run_round(edit self, minutes: [Minutes], is_traced: Bool = fal
   require minutes.size == @nodes.setup.phones
   claim is_exact(result.outcome, minutes, @nodes.setup.minimum)
 
-  @nodes.start_round(minutes, edit @mask_rng)
+  // A new number gives the round new masks, and sets its messages apart from older ones.
+  claim @nodes.round == old @nodes.round + 1 and result.round == @nodes.round
+
+  @nodes.start_round(minutes)
   @downtime = Downtime.draw(@risks, @nodes.setup, edit @downtime_rng)
   if is_traced { @events = List<Event>() }
   everyone = @nodes.setup.nodes()
@@ -81,7 +84,7 @@ pub fn Simulation.run_round(edit self, minutes: [Minutes], is_traced: Bool = fal
 }
 
 fn Simulation.wake(edit self, node: Node, tick: Int) {
-  claim @nodes.minutes == old @nodes.minutes
+  claim @nodes.minutes == old @nodes.minutes and @nodes.round == old @nodes.round
 
   if @downtime.is_down(node, tick) { return }
   for message in @nodes.wake(node, tick) {
@@ -91,7 +94,7 @@ fn Simulation.wake(edit self, node: Node, tick: Int) {
 
 fn Simulation.deliver(edit self, message: Message, tick: Int) {
   proved require @nodes.has_sent(message)
-  claim @nodes.minutes == old @nodes.minutes
+  claim @nodes.minutes == old @nodes.minutes and @nodes.round == old @nodes.round
 
   if @downtime.is_down(message.to, tick) { return @record(tick, message, :receiver_down) }
   @record(tick, message, none)
