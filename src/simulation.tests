@@ -1,4 +1,5 @@
 import ./network { Link, Percent }
+import ./shares { Share, modulus }
 
 type FewMinutes = List<Minutes> where 1 <= it.size <= 6
 type FewCollectors = Int where 2 <= it <= 4
@@ -98,4 +99,48 @@ test "a round outlives a short outage, but not one that spans the analyst's ques
   }
 
   expect survived > 0 and abandoned > 0
+}
+
+// The shares that three collectors hold, with a row for each phone in each round. Every count is
+// the same, so any pattern among the shares comes from the masks.
+fn held_shares(phones: Size, rounds: Size, seed: Int) -> List<List<Share>> {
+  var simulation = Simulation.new(Setup { ..four_phones, phones }, Faults {}, Risks {}, seed)
+  var rows = List<List<Share>>()
+  for _ in 0..rounds {
+    _ = simulation.run_round(List.filled(phones, Minutes(30)))
+    for phone in 0..phones {
+      rows.push(simulation.nodes.collectors.map(each => each.held[phone]))
+    }
+  }
+
+  rows
+}
+
+test "no two shares are the same distance apart as two others, across phones, rounds and seeds" {
+  held = (held_shares(4, 4, 1) + held_shares(4, 4, 2)).flat_map(row => copy row)
+  var distances = Set<Int>()
+  for at, share in held {
+    for earlier in held[..at] { expect distances.add((share - earlier).abs()) }
+  }
+}
+
+test "what any two of three collectors hold is evenly spread, in its first and last digits" {
+  rows = held_shares(100, 20, 1)
+  for (a, b) in [(0, 1), (0, 2), (1, 2)] {
+    for unit in [1, modulus / 5] {
+      var cells = Map<(Int, Int), Int>()
+      for row in rows { cells.increment((row[a] / unit % 5, row[b] / unit % 5)) }
+
+      // A cell gets 80 on average, with a standard deviation of 9.
+      expect cells.size == 25 and cells.all((_, count) => 45 <= count <= 115)
+    }
+  }
+}
+
+test "no two uses of chance get the same numbers" (seed: Int) {
+  var seen = Set<u64>()
+  for stream in Stream.all {
+    var rng = stream.rng(seed)
+    for _ in 0..20 { expect seen.add(rng.next()) }
+  }
 }
