@@ -2,10 +2,38 @@
 //
 // Runs rounds of the protocol on invented counts and faults, and prints how each one ends.
 import cli
+import ./cluster { is_exact }
 import ./options { Options }
 import ./report
 import ./simulation { Simulation, Stream }
 import ./transcript
+
+// The nodes and the faults are the ones that the command line asked for.
+claim before Simulation.new(setup, faults, risks, seed) {
+  any cli.read<Options> returned chosen {
+    chosen.asks_for_setup(setup) and chosen.asks_for_faults(faults, risks) and seed == chosen.seed
+  }
+}
+
+// A second simulation would deal the same masks again.
+claim before Simulation.new { not Simulation.new called }
+
+// What's reported is a round's own result. Its total covers at least the user's minimum, and is
+// exact for the user's counts if there are any.
+claim before report.round_lines(ended, _) {
+  any cli.read<Options> returned chosen {
+    any Simulation.run_round(_, minutes, _) returned ran {
+      identical(ended, ran)
+        and is_exact(ended.outcome, minutes, chosen.minimum)
+        and (chosen.counts.is_empty() or chosen.counts.get(ended.round - 1)?.minutes == minutes)
+    }
+  }
+}
+
+// The players' own figures are only shown on request.
+claim before transcript.round_lines {
+  any cli.read<Options> returned chosen { chosen.trace }
+}
 
 fn run(chosen: Options) {
   setup = chosen.setup()

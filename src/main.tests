@@ -19,6 +19,38 @@ test "a seed repeats its run, and another seed gives another" with scenarios {
   })
 }
 
+test "the seed decides the faults too, and not just the invented counts" with scenarios {
+  with_tool(() => {
+    expect run_command("--counts 1,2,3 --outages 100 --seed 5")
+      != run_command("--counts 1,2,3 --outages 100 --seed 6")
+  })
+}
+
+test "it prints the run that README.md shows" with scenarios {
+  with_tool(() => {
+    faults = "--loss 20 --delay 4 --dropouts 30 --outages 20"
+    expect run_command("--rounds 2 --minimum 5 {faults} --seed 3") == CommandResult {
+      stdout: """
+        Round 1: 524 minutes from 5 of 8 phones
+          contributors: phones 1-3, 5, 7
+          excluded: phone 4 didn't reach collectors 2, 3
+          excluded: phone 6 didn't reach collectors 2, 3
+          excluded: phone 8 didn't reach collectors 2, 3
+          dropped out: phones 4, 6-8
+        Round 2: abandoned, below the minimum of 5: 4 of 8 phones reached every collector
+          excluded: phone 1 didn't reach collectors 1-3
+          excluded: phone 2 didn't reach collector 3
+          excluded: phone 7 didn't reach collector 3
+          excluded: phone 8 didn't reach collector 3
+          dropped out: phones 1, 2, 5, 7, 8
+          outage: collector 2, from tick 52 to 100
+        2 rounds: 1 published, 1 abandoned
+
+        """,
+    }
+  })
+}
+
 test "an abandoned round is a result, and not an error" with scenarios {
   with_tool(() => {
     expect run_command("--phones 2 --rounds 1") == CommandResult {
@@ -27,6 +59,19 @@ test "an abandoned round is a result, and not an error" with scenarios {
         1 round: 0 published, 1 abandoned
 
         """,
+    }
+  })
+}
+
+test "--minimum is the fewest phones that get a total, or a sum from any collector" with scenarios {
+  with_tool(() => {
+    for minimum in [2, 4, 5] {
+      for phones in [minimum - 1, minimum] {
+        printed = run_command("--phones {phones} --minimum {minimum} --rounds 1 --trace").stdout
+        expect printed.contains(" minutes from ") == (phones == minimum)
+        expect printed.contains("analyst: sum ") == (phones == minimum)
+        expect printed.contains("below the minimum of {minimum}: ") == (phones < minimum)
+      }
     }
   })
 }
@@ -86,6 +131,8 @@ test "bad counts and cuts are refused" with scenarios {
     expect_refusal("--cut p9:c1", "there's no phone 9")
     expect_refusal("--cut p1:c4", "there's no collector 4")
     expect_refusal("--cut p1:p2", "no link between phone 1 and phone 2")
+    expect_refusal("--cut p1:analyst", "no link between phone 1 and analyst")
+    expect_refusal("--cut p1:c1 --cut p9:c1", "there's no phone 9")
     expect_refusal("--cut c1:c1", "no link between collector 1 and collector 1")
   })
 }

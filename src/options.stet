@@ -69,6 +69,22 @@ pub fn Options.faults(self) -> Faults {
 
 pub fn Options.risks(self) -> Risks { Risks { dropouts: @dropouts, outages: @outages } }
 
+// main's claims use these two, which mustn't call the functions above that they check.
+pub spec fn Options.asks_for_setup(self, setup: Setup) -> Bool {
+  setup.minimum == @minimum
+    and setup.collectors == @collectors
+    and (@phones is none or setup.phones == @phones)
+}
+
+pub spec fn Options.asks_for_faults(self, faults: Faults, risks: Risks) -> Bool {
+  faults.loss == @loss
+    and faults.duplicates == @duplicates
+    and faults.max_delay == @delay
+    and faults.cuts == @cuts.map(cut => cut.link)
+    and risks.dropouts == @dropouts
+    and risks.outages == @outages
+}
+
 // A cut that would do nothing is surely a slip, so this says what's wrong with the first such one.
 pub fn Options.cut_problem(self) -> LogLine? {
   for cut in @cuts {
@@ -130,4 +146,4 @@ fn parse_node(name: Str) -> Node? {
   :collector(try parse_id(try name.strip_prefix("c")))
 }
 
-fn parse_id(digits: Str) -> Size? { Size.of(try Size.of(try digits.parse_digits(10)) - 1) }
+fn parse_id(digits: Str) -> Size? { Size.of(i128(try digits.parse_digits(10)) - 1) }

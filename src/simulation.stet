@@ -42,7 +42,8 @@ pub type Simulation {
   }
 
 pub fn Simulation.new(setup: Setup, faults: Faults, risks: Risks, seed: Int) -> Simulation {
-  claim result.nodes.setup == setup and result.nodes.dealer.origin == Stream.masks.rng(seed)
+  claim result.nodes.setup == setup and result.nodes.round == 0
+  claim result.nodes.dealer.origin == Stream.masks.rng(seed)
 
   Simulation {
     nodes: Cluster.new(setup, Stream.masks.rng(seed)),

@@ -1,0 +1,36 @@
+fn parsed(line: Str) -> Options { cli.parse<Options>("totals", line.words().list()) }
+
+test "by default the minimum is 3, and there are no faults" {
+  chosen = parsed("")
+  expect chosen.setup() == Setup { phones: 8, collectors: 3, minimum: 3 }
+  expect chosen.faults() == Faults { loss: 0, duplicates: 0, max_delay: 1, cuts: [] }
+  expect chosen.risks() == Risks { dropouts: 0, outages: 0 }
+  expect chosen.round_count() == 5 and chosen.seed == 1 and not chosen.trace
+}
+
+test "each option sets its own number" {
+  chosen = parsed(
+    "--phones 11 --collectors 12 --minimum 13 --rounds 14 --seed 15 --loss 16 --duplicates 17 "
+      + "--delay 18 --dropouts 19 --outages 20 --cut p2:c3 --cut c1:analyst"
+  )
+
+  cuts = [Link { a: :phone(1), b: :collector(2) }, Link { a: :collector(0), b: :analyst }]
+  expect chosen.setup() == Setup { phones: 11, collectors: 12, minimum: 13 }
+  expect chosen.round_count() == 14 and chosen.seed == 15
+  expect chosen.faults() == Faults { loss: 16, duplicates: 17, max_delay: 18, cuts }
+  expect chosen.risks() == Risks { dropouts: 19, outages: 20 }
+}
+
+test "invented counts take every value from 0 to 240, and no other" {
+  var rng = random.new(1)
+  expect Set.of(parsed("--phones 5000").minutes(0, edit rng))
+    == Set.of(List.filled_by(241, played => Minutes(played)))
+}
+
+test "counts and cuts are read as they were written" (counts: Counts, cut: Cut) {
+  expect Counts.read("{counts}") == counts
+  expect Cut.read("{cut}") == cut
+}
+
+// The largest id is written as a number that is itself too large for an id.
+expect parse_id("72057594037927937") == 1 << 56
