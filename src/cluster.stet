@@ -7,7 +7,7 @@ import ./analyst { Analyst, Outcome }
 import ./collector { Collector }
 import ./masks { Dealer, nth_draw }
 import ./phone { Phone }
-import ./protocol { Message, Node, Roster, Setup, Verdict, is_increasing }
+import ./protocol { Message, Node, Roster, Setup, Verdict, closing_tick, is_increasing }
 import ./shares { Minutes, Share, modulus }
 
 pub type Cluster {
@@ -94,6 +94,7 @@ pub fn Cluster.new(setup: Setup, mask_rng: Rng) -> Cluster {
 pub fn Cluster.start_round(edit self, minutes: [Minutes]) {
   require minutes.size == @setup.phones
   claim @round == old @round + 1 and @minutes == minutes and identical(@sent, old @sent)
+  claim every each in @collectors { each.is_open() and each.held.is_empty() }
 
   @round += 1
   @minutes = proof_only(minutes)
@@ -105,6 +106,13 @@ pub fn Cluster.start_round(edit self, minutes: [Minutes]) {
 // Returns the messages that the node sends.
 pub fn Cluster.wake(edit self, node: Node, tick: Int) -> List<Message> {
   claim identical(@sent, old @sent + result) and @minutes == old @minutes
+
+  // A collector closes the first time that it wakes at or after the closing tick.
+  claim every id, each in @collectors {
+    identical(each.held, (old @collectors)[id].held)
+      and each.is_open()
+        == ((old @collectors)[id].is_open() and (node != :collector(id) or tick < closing_tick))
+  }
 
   outbox = match node {
     :phone(id) => @phones[id].wake(tick)
@@ -122,6 +130,9 @@ pub fn Cluster.deliver(edit self, message: Message) -> Message? {
   claim identical(@sent, if result is some(reply) { old @sent + [reply] } else { old @sent })
   claim @minutes == old @minutes
 
+  // A collector holds a phone's share if, and only if, one reached it while it was open.
+  claim every id, each in @collectors { has_received(each, (old @collectors)[id], message) }
+
   match message.to {
     :phone(id) => @phones[id].receive(message)
     :analyst => @analyst.receive(message)
@@ -132,6 +143,15 @@ pub fn Cluster.deliver(edit self, message: Message) -> Message? {
   }
 
   none
+}
+
+pub spec fn has_received(now: Collector, was: Collector, message: Message) -> Bool {
+  is_in_time = was.is_open() and message.round == was.round
+  is_share = message.to == :collector(was.id) and message.body is :share(_)
+  now.is_open() == was.is_open() and every phone: Size {
+    now.held.has(phone)
+      == (was.held.has(phone) or (is_in_time and is_share and message.from == :phone(phone)))
+  }
 }
 
 pub spec fn Cluster.has_sent(self, message: Message) -> Bool {

@@ -58,9 +58,12 @@ pub fn Collector.new(id: Size, round: Size, setup: Setup) -> Collector {
 
 pub fn Collector.roster(self) -> read Roster? { @rosters[@id] }
 
+pub spec fn Collector.is_open(self) -> Bool { @rosters[@id] is none }
+
 // Closes if it's time, and asks for the rosters that it lacks.
 pub fn Collector.wake(edit self, tick: Int) -> List<Message> {
   claim identical(@held, old @held)
+  claim @is_open() == ((old self).is_open() and tick < closing_tick)
   claim every message in result {
     message.round == @round and message.from == :collector(@id) and message.body is :roster_request
   }
@@ -90,8 +93,10 @@ pub fn Collector.receive(edit self, message: Message) -> Message? {
         or (message.round == @round
           and message.from == :phone(phone)
           and message.body is :share(_)
-          and (old @rosters)[@id] is none))
+          and (old self).is_open()))
   }
+
+  claim @is_open() == (old self).is_open()
 
   if message.round != @round { return none }
   match (message.from, message.body) {

@@ -1,7 +1,7 @@
 // Runs a cluster over a faulty network, a tick at a time.
 import random { Rng }
 import ./analyst { Outcome }
-import ./cluster { Cluster, is_exact }
+import ./cluster { Cluster, has_received, is_exact }
 import ./downtime { Downtime, Outage, Risks }
 import ./network { Faults, Loss, Network }
 import ./protocol { Message, Node, Setup, retry_ticks, round_ticks }
@@ -96,6 +96,13 @@ fn Simulation.wake(edit self, node: Node, tick: Int) {
 fn Simulation.deliver(edit self, message: Message, tick: Int) {
   proved require @nodes.has_sent(message)
   claim @nodes.minutes == old @nodes.minutes and @nodes.round == old @nodes.round
+
+  // Only an outage keeps a message that has arrived from its collector.
+  claim if @downtime.is_down(message.to, tick) {
+    identical(@nodes, old @nodes)
+  } else {
+    every id, each in @nodes.collectors { has_received(each, (old @nodes).collectors[id], message) }
+  }
 
   if @downtime.is_down(message.to, tick) { return @record(tick, message, :receiver_down) }
   @record(tick, message, none)
