@@ -52,6 +52,13 @@ pub fn Analyst.outcome(self) -> Outcome {
       and total == @verdicts.sum(verdict => verdict?.sum else 0) % modulus
   }
 
+  // Silence is blamed on just the silent collectors, and only if no other has said "too few".
+  claim if result is :no_verdict(silent) {
+    (every heard in @verdicts { heard is none or heard?.sum is not none }) and every id: Size {
+      silent.has(id) == (id < @verdicts.size and @verdicts[id] is none)
+    }
+  }
+
   // One refusal is enough to know why the round failed, even if other collectors are silent.
   for heard in @verdicts {
     if heard is some(verdict)

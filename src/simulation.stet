@@ -58,6 +58,15 @@ pub fn Simulation.run_round(edit self, minutes: [Minutes], is_traced: Bool = fal
   require minutes.size == @nodes.setup.phones
   claim is_exact(result.outcome, minutes, @nodes.setup.minimum)
 
+  claim are_exclusions(result.excluded, @nodes)
+
+  // No phone is both counted and excluded, and none goes unmentioned.
+  claim if result.outcome is :published(contributors, _) {
+    every phone in 0..minutes.size {
+      contributors.has(phone) != any exclusion in result.excluded { exclusion.phone == phone }
+    }
+  }
+
   // A new number gives the round new masks, and sets its messages apart from older ones.
   claim @nodes.round == old @nodes.round + 1 and result.round == @nodes.round
 
@@ -120,8 +129,25 @@ fn Simulation.record(edit self, tick: Int, message: Message, loss: Loss?) {
   if edit @events is some(events) { events.push(Event { tick, message, loss }) }
 }
 
+// These are just the phones that missed a collector, each with just the collectors that it missed.
+spec fn are_exclusions(excluded: [Exclusion], nodes: Cluster) -> Bool {
+  (every exclusion in excluded { names_missed(exclusion, nodes) }) and every phone: Size {
+    (any exclusion in excluded { exclusion.phone == phone })
+      == (phone < nodes.setup.phones and any each in nodes.collectors { not each.held.has(phone) })
+  }
+}
+
+spec fn names_missed(exclusion: Exclusion, nodes: Cluster) -> Bool {
+  every id: Size {
+    exclusion.missed.has(id)
+      == (nodes.collectors.get(id) is some(each) and not each.held.has(exclusion.phone))
+  }
+}
+
 // This looks inside the collectors, which the analyst can't do.
 fn Simulation.exclusions(self) -> List<Exclusion> {
+  claim are_exclusions(result, @nodes)
+
   var excluded = List<Exclusion>()
   for phone in 0..@nodes.setup.phones {
     missed = @nodes.collectors.filter_map(each => if each.held.has(phone) { none } else { each.id })
