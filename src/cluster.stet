@@ -30,6 +30,12 @@ pub type Cluster {
   claim every a in @sent {
     every b in @sent { is_consistent(a, b) }
   }
+  // A share only ever goes from a phone to a collector, and the analyst only gets verdicts.
+  claim every message in @sent { is_discreet(message) }
+  // Nothing leaves the record that those three claims are about.
+  claim every method {
+    (old @sent).size <= @sent.size and identical(@sent[..(old @sent).size], old @sent)
+  }
   // Every mask of every round is a draw of its own, from one generator that never starts again.
   claim every each in @phones { has_own_masks(each, @setup, @dealer.origin) }
   claim @dealer.dealt == first_draw(@setup, @round + 1, 0)
@@ -52,6 +58,11 @@ spec fn is_consistent(a: Message, b: Message) -> Bool {
   if a.round == b.round and a.from == b.from and a.body is :verdict(x) and b.body is :verdict(y) {
     x == y
   }
+}
+
+spec fn is_discreet(message: Message) -> Bool {
+  (if message.body is :share(_) { message.from is :phone(_) and message.to is :collector(_) })
+    and if message.to is :analyst { message.body is :verdict(_) }
 }
 
 // All of a phone's shares but the last are the draws that are set aside for it in its round.
