@@ -144,3 +144,116 @@ test "no two uses of chance get the same numbers" (seed: Int) {
     for _ in 0..20 { expect seen.add(rng.next()) }
   }
 }
+
+// What follows is a plain model of a round, from NOTES.md. It knows only the trace and the outages,
+// and has its own copy of the timetable.
+fn is_out(ended: RoundResult, node: Node, tick: Int) -> Bool {
+  node is :collector(id)
+    and ended.outages.get(id) is some(outage)
+    and outage.from <= tick < outage.until
+}
+
+fn closes_at(ended: RoundResult, node: Node) -> Int {
+  var tick = 40
+  while is_out(ended, node, tick) { tick += 5 }
+  tick
+}
+
+// The ticks that the phone's first share had to spare. It's negative if the share was too late.
+fn ticks_to_spare(ended: RoundResult, phone: Size, collector: Size) -> Int? {
+  first = try ended.events.first_where(event => {
+    Message { round, from, to, .. } = event.message
+    event.loss is none
+      and round == ended.round
+      and from == :phone(phone)
+      and to == :collector(collector)
+  })
+
+  closes_at(ended, :collector(collector)) - first.tick
+}
+
+test "a phone is counted just if the trace shows its shares reaching every collector in time" {
+  minutes: List<Minutes> = [1, 20, 300, 4000, 50_000]
+  faults = Faults { loss: 45, duplicates: 20, max_delay: 18 }
+  var margins = Set<Int>(), published = 0, too_few = 0
+  for seed in 0..150 {
+    setup = Setup { phones: 5, collectors: 2 + seed % 2, minimum: 2 + seed / 2 % 4 }
+    var simulation = Simulation.new(setup, faults, Risks { dropouts: 10, outages: 40 }, seed)
+    for _ in 0..3 {
+      ended = simulation.run_round(minutes, is_traced: true)
+      var counted = List<Size>(), excluded = List<Exclusion>()
+      for phone in 0..setup.phones {
+        var missed = List<Size>()
+        for collector in 0..setup.collectors {
+          margin = ticks_to_spare(ended, phone, collector)
+          if margin is some(ticks) { margins.add(ticks) }
+          if not (margin is some(ticks) and ticks >= 0) { missed.push(collector) }
+        }
+
+        if missed.is_empty() {
+          counted.push(phone)
+        } else {
+          excluded.push(Exclusion { phone, missed })
+        }
+      }
+
+      expect ended.excluded == excluded
+      expect ended.outcome == model_outcome(ended, setup, counted, minutes)
+      if ended.outcome is :published(_, _) { published += 1 }
+      if ended.outcome is :too_few(_) { too_few += 1 }
+    }
+  }
+
+  // Rounds ended in each way, and shares came just in time and just too late.
+  expect published >= 10 and too_few >= 10 and published + too_few <= 440
+  expect margins.has_all(Set.of([-1, 0, 1]))
+}
+
+fn model_outcome(ended: RoundResult, setup: Setup, counted: [Size], minutes: [Minutes]) -> Outcome {
+  heard = ended.events.filter(
+    event => event.loss is none
+      and event.message.round == ended.round
+      and event.message.to is :analyst
+  )
+  silent = List
+    .filled_by(setup.collectors, id => Size(id))
+    .filter(id => not heard.any(event => event.message.from == :collector(id)))
+  if counted.size < setup.minimum and not heard.is_empty() { return :too_few(counted) }
+  if not silent.is_empty() { return :no_verdict(silent) }
+  :published(counted, counted.sum(phone => minutes[phone]))
+}
+
+test "an unanswered node asks every 5 ticks, in its own part of the round, unless it's down" (
+  seed: Int,
+) {
+  var simulation = Simulation.new(four_phones, Faults { loss: 100 }, Risks { outages: 50 }, seed)
+  ended = simulation.run_round([30, 45, 0, 120], is_traced: true)
+  for node in four_phones.nodes() {
+    (from, until) = match node {
+      :phone(_) => (0, 40)
+      :collector(_) => (40, 100)
+      :analyst => (60, 100)
+    }
+
+    // A lost message is traced at the tick when it's sent.
+    var ticks = ended.events.filter(event => event.message.from == node).map(event => event.tick)
+    ticks.dedup()
+    expect ticks == List
+      .filled_by(20, at => 5 * at)
+      .filter(tick => from <= tick < until and not is_out(ended, node, tick))
+  }
+}
+
+test "messages arrive up to a round's last tick, and are lost just if their collector is down" {
+  var simulation = Simulation.new(four_phones, Faults { max_delay: 60 }, Risks { outages: 50 }, 1)
+  var ticks = Set<Int>()
+  for _ in 0..30 {
+    ended = simulation.run_round([30, 45, 0, 120], is_traced: true)
+    for event in ended.events {
+      expect (event.loss == :receiver_down) == is_out(ended, event.message.to, event.tick)
+      ticks.add(event.tick)
+    }
+  }
+
+  expect ticks == Set.of(List.filled_by(100, tick => tick))
+}
