@@ -20,3 +20,19 @@ test "phones drop out before, between and after their shares" {
   expect downtime.dropouts().size == 50 and downtime.outages.is_empty()
   expect Set.of(downtime.sends_left.values()) == Set.of([0, 1, 2, 3])
 }
+
+test "dropouts and outages each happen as often as asked" {
+  var rng = random.new(1)
+  setup = Setup { phones: 10_000, collectors: 10_000, minimum: 3 }
+  downtime = Downtime.draw(Risks { dropouts: 15, outages: 65 }, setup, edit rng)
+  expect 1350 <= downtime.dropouts().size <= 1650
+  expect 6350 <= downtime.outages.size <= 6650
+}
+
+test "an outage starts at any tick, and ends with its round at the latest" {
+  var rng = random.new(1)
+  setup = Setup { phones: 1, collectors: 2000, minimum: 3 }
+  outages = Downtime.draw(Risks { outages: 100 }, setup, edit rng).outages.values()
+  expect outages.all(outage => 0 <= outage.from < outage.until <= 100)
+  expect Set.of(outages.map(outage => outage.from)).size == 100
+}

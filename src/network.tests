@@ -33,10 +33,35 @@ test "messages are lost and repeated as often as asked" {
   expect count_arrivals(Faults { loss: 100 }) == 0
   expect 60 <= count_arrivals(Faults { loss: 30 }) <= 80
   expect count_arrivals(Faults { duplicates: 100 }) == 200
+  expect 120 <= count_arrivals(Faults { duplicates: 30 }) <= 140
+}
+
+test "a chance is right to within half a percent, and 0 and 100 are certain" {
+  var rng = random.new(1)
+  for chance in [Percent(0), 1, 37, 99, 100] {
+    var times = 0
+    for _ in 0..100_000 {
+      if happens(chance, edit rng) { times += 1 }
+    }
+
+    expect (times - 1000 * chance).abs() <= if chance is 0 | 100 { 0 } else { 500 }
+  }
 }
 
 test "a cut stops both directions of its own link, and no other" {
   expect count_arrivals(Faults { cuts: [Link { a: :phone(0), b: :collector(0) }] }) == 0
   expect count_arrivals(Faults { cuts: [Link { a: :collector(0), b: :phone(0) }] }) == 0
   expect count_arrivals(Faults { cuts: [Link { a: :phone(0), b: :collector(1) }] }) == 100
+}
+
+test "each of many cuts works, however long the run" {
+  cuts = List.filled_by(10, id => Link { a: :phone(id), b: :collector(0) })
+  var network = Network.new(Faults { cuts }, random.new(1))
+  for _ in 0..300 {
+    for cut in cuts {
+      expect network.send(Message { round: 1, from: cut.a, to: cut.b, body: :receipt }) == :link_cut
+    }
+
+    network.pass_tick()
+  }
 }
