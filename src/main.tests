@@ -146,3 +146,48 @@ test "a trace shows the messages, and doesn't change the run" with scenarios {
       == run_command(faults).stdout
   })
 }
+
+// The numbers in a line, leaving out its words.
+fn numbers_in(line: Str) -> List<Int> {
+  line.replace(",", "").words().filter_map(word => word.to_int())
+}
+
+test "the printed shares, sums and total all agree with the printed counts" with scenarios {
+  with_tool(() => {
+    printed = run_command("--phones 12 --collectors 4 --cut p12:c2 --rounds 3 --trace").stdout
+    var counts_by_round = Set<List<Int>>()
+    for round in printed.split_text("| Round ").list()[1..] {
+      lines = round.lines()
+
+      // A row has a phone's number, its count and its four shares.
+      rows = lines.filter(line => line.contains(" played ")).map(line => numbers_in(line))
+      expect rows.size == 12 and rows.all(row => row[2..].sum() % 10.pow(18) == row[1])
+      counted = rows[..11]
+      for collector in 1..=4 {
+        sum = counted.sum(row => i128(row[1 + collector])) % 10.pow(18)
+        expect round.contains("collector {collector} -> analyst: sum {sum} for phones 1-11\n")
+      }
+
+      total = counted.sum(row => row[1])
+      expect round.contains(
+        ": {total.with_commas()} minutes from 11 of 12 phones\n  contributors: phones 1-11\n"
+      )
+      counts_by_round.add(rows.map(row => row[1]))
+    }
+
+    expect counts_by_round.size == 3
+  })
+}
+
+// It would if the counts were invented from the same numbers as the masks.
+test "the size of a share says nothing about the size of an invented count" with scenarios {
+  with_tool(() => {
+    printed = run_command("--phones 400 --collectors 2 --rounds 1 --trace").stdout
+    rows = printed.lines().filter(line => line.contains(" played ")).map(line => numbers_in(line))
+    for collector in 1..=2 {
+      expect 160
+        <= rows.count(row => (row[1] > 120) == (row[1 + collector] > 10.pow(18) / 2))
+        <= 240
+    }
+  })
+}

@@ -7,6 +7,21 @@ test numbered {
   "phone", [0, 1, 2, 4, 5, 7, 8, 9, 10] => "phones 1-3, 5, 6, 8-11"
 }
 
+test "any group of ten phones can be read back from how it's named" {
+  for members in 1..1024 {  // a bit for each phone
+    ids = List.filled_by(10, id => Size(id)).filter(id => ((members >> id) & 1) == 1)
+    var named = List<Size>()
+    for word in numbered("phone", ids).replace(",", "").words().list()[1..] {
+      (first, last) = word.cut('-')
+      for number in number_in(first)..=number_in(last else first) { named.push(number - 1) }
+    }
+
+    expect named == ids
+  }
+}
+
+fn number_in(digits: Str) -> Int { digits.to_int() else panic("it should be a number") }
+
 fn lines_for(outcome: Outcome, excluded: [Exclusion] = []) -> List<Text> {
   round_lines(
     RoundResult { round: 2, outcome, excluded },

@@ -3,7 +3,9 @@ import ./protocol { Message, Verdict }
 
 fn line_for(round: Size, loss: Loss?) -> Text {
   message = Message { round, from: :phone(0), to: :collector(1), body: :share(42) }
-  event_line(Event { tick: 5, message, loss }, 3)
+  events = [Event { tick: 5, message, loss }]
+  ended = RoundResult { round: 3, outcome: :too_few([]), excluded: [], events }
+  round_lines(ended, [], [])[1]
 }
 
 test line_for {
