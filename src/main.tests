@@ -179,10 +179,15 @@ test "the printed shares, sums and total all agree with the printed counts" with
   })
 }
 
-// It would if the counts were invented from the same numbers as the masks.
+// It would if the counts were invented from the same numbers as the masks. The runs are short,
+// since a draw sometimes skips a number, and two readers of one stream soon get out of step.
 test "the size of a share says nothing about the size of an invented count" with scenarios {
   with_tool(() => {
-    printed = run_command("--phones 400 --collectors 2 --rounds 1 --trace").stdout
+    var printed = ""
+    for seed in 0..40 {
+      printed += run_command("--phones 10 --collectors 2 --rounds 1 --seed {seed} --trace").stdout
+    }
+
     rows = printed.lines().filter(line => line.contains(" played ")).map(line => numbers_in(line))
     for collector in 1..=2 {
       expect 160
