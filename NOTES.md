@@ -15,7 +15,8 @@
 2. No total, and no collector's sum, is released for a group below the minimum size.
 3. A collector never releases sums for two different contributor lists in the same round.
 4. A phone is counted if its shares reached every collector in time, and is excluded otherwise.
-5. Unless every collector gives up its share, nobody can tell from the shares what a player played.
+5. Unless every collector gives up its share, nobody can tell from the shares what a player played,
+   or how that changed between rounds. So no mask is used twice, or worked out from another.
 
 ## Other rules
 - A count is from 0 to 999,999,999 minutes, and there are at most a billion phones. Shares are added

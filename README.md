@@ -49,18 +49,41 @@ reordered or held over to a later round, and whenever each node wakes.
 - A published total is exactly the sum of what its listed contributors played. None is listed twice.
 - No total is published, and no collector sends a sum, for a group below the minimum size.
 - A collector never sends two different contributor lists, or two different sums, in one round.
-- The contributors are just the phones from which every collector took a share, and a collector
-  takes one from every phone whose share for that round reaches it before it closes.
-- A round is only abandoned if those phones are too few, or the analyst lacks a collector's verdict.
-- A phone sends each collector only that collector's share. If any one share is withheld, the others
-  fit every possible count equally well.
+- The contributors are just the phones from which every collector took a share. A collector takes
+  one from every phone whose share for that round reaches it while it's up and hasn't closed, and it
+  closes the first time that it wakes at or after the closing tick.
+- The excluded phones are just the others, each with just the collectors that it missed.
+- A round is only abandoned if the contributors are too few, or the analyst lacks a collector's
+  verdict. In that second case, it names just the collectors that it hasn't heard from.
+- A phone sends each collector only that collector's share. No other node sends a share, and the
+  analyst is only sent verdicts.
+- All of a phone's shares but the last are masks, and each mask is a separate draw from the seed's
+  generator. No draw is used for two masks: not by one phone, by two phones or in two rounds.
+- If any one of a phone's shares is withheld, the others fit every possible count equally well.
+- Once the options are read, the command starts at most one simulation, with the minimum, phones,
+  collectors, faults and seed that they give. Each result that it reports comes from that
+  simulation, and is for that round's `--counts` if there are any.
+
+## Where the proofs stop
+
+- They begin after the command line has been read, and end before a result is put into words.
+- They take the generator on trust. Separate draws only hide a count if they're evenly spread and
+  unrelated, both to each other and to the invented counts.
+- The proof that shares fit every count is about one phone's shares in one round. There's no proof
+  of how much can be learned from those together with the collectors' sums.
+- They don't say that any message is sent or arrives, so they'd allow every round to be abandoned.
+- They don't rule out a panic. Indexes and arithmetic that aren't proved safe are checked at run
+  time, and so is that a round has a count for each phone.
 
 ## What's only tested
 
 - That retries get rounds through, and that every phone is counted if nothing is lost or very late.
-- That the random numbers behind the shares are fresh and evenly spread.
-- Reading the options, how often each fault happens, and the printed report and trace, including
-  the lines that explain exclusions.
+- That nodes keep to the timetable, and that a round ends as a plain model says it should, given
+  only its trace and outages.
+- That the shares which any two of three collectors hold are evenly spread, that shares show no
+  pattern across phones, rounds or seeds, and that they don't follow the invented counts.
+- Reading the options and their defaults, and when and how often each fault happens.
+- The words and numbers of the printed report and trace.
 
 ## What the model leaves out
 
@@ -72,5 +95,6 @@ the same counts but different contributors give away the difference.
 ## The code
 
 The nodes' rules are in src/phone.stet, src/collector.stet and src/analyst.stet. src/cluster.stet
-joins them and states what's proved of the whole, and src/simulation.stet runs that over the faults
-in src/network.stet and src/downtime.stet.
+joins them, deals their masks from src/masks.stet, and states what's proved of the whole.
+src/simulation.stet runs that over the faults in src/network.stet and src/downtime.stet. The claims
+at the top of src/main.stet tie the run to its options.
