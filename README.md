@@ -72,6 +72,8 @@ reordered or held over to a later round, and whenever each node wakes.
 - The proof that shares fit every count is about one phone's shares in one round. There's no proof
   of how much can be learned from those together with the collectors' sums.
 - They don't say that any message is sent or arrives, so they'd allow every round to be abandoned.
+- They take the simulator's word for when a collector is down, and for which stream of the seed is
+  the masks' own.
 - They don't rule out a panic. Indexes and arithmetic that aren't proved safe are checked at run
   time, and so is that a round has a count for each phone.
 
