@@ -196,3 +196,14 @@ test "the size of a share says nothing about the size of an invented count" with
     }
   })
 }
+
+test "the trace says that a share which came after closing was ignored" with scenarios {
+  with_tool(() => {
+    faults = "--delay 25 --loss 30 --seed 24"
+    printed = run_command("--counts 30,45,7 --collectors 2 --minimum 2 {faults} --trace").stdout
+    expect printed.contains("excluded: phone 1 didn't reach collector 1\n")
+    expect printed.lines().first_where(line => line.contains("tick 41  phone 1 -> collector 1"))
+      == "| tick 41  phone 1 -> collector 1: share 938975227821036197 "
+        + "(ignored: collector 1 has closed)"
+  })
+}
