@@ -156,6 +156,11 @@ pub fn Cluster.deliver(edit self, message: Message) -> Message? {
   none
 }
 
+// Whether this is a share for a collector that has closed.
+pub fn Cluster.is_too_late(self, message: Message) -> Bool {
+  message.body is :share(_) and message.to is :collector(id) and not @collectors[id].is_open()
+}
+
 pub spec fn has_received(now: Collector, was: Collector, message: Message) -> Bool {
   is_in_time = was.is_open() and message.round == was.round
   is_share = message.to == :collector(was.id) and message.body is :share(_)

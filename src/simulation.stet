@@ -15,8 +15,11 @@ pub fn Stream.rng(self, seed: Int) -> Rng { random.stream(seed, Int(self)) }
 // A phone whose share some collectors don't hold.
 pub data Exclusion { phone: Size, missed: List<Size> }
 
+// What became of a message. A share is too late if its collector has closed.
+pub type Fate = delivered | too_late | lost(Loss)
+
 // A message arrived or was lost at this tick.
-pub data Event { tick: Int, message: Message, loss: Loss? }
+pub data Event { tick: Int, message: Message, fate: Fate }
 
 pub data RoundResult {
   round: Size,
@@ -113,8 +116,8 @@ fn Simulation.deliver(edit self, message: Message, tick: Int) {
     every id, each in @nodes.collectors { has_received(each, (old @nodes).collectors[id], message) }
   }
 
-  if @downtime.is_down(message.to, tick) { return @record(tick, message, :receiver_down) }
-  @record(tick, message, none)
+  if @downtime.is_down(message.to, tick) { return @record(tick, message, :lost(:receiver_down)) }
+  @record(tick, message, if @nodes.is_too_late(message) { :too_late } else { :delivered })
   if @nodes.deliver(message) is some(reply) { @send(reply, tick) }
 }
 
@@ -122,11 +125,11 @@ fn Simulation.send(edit self, message: Message, tick: Int) {
   proved require @nodes.has_sent(message)
   claim identical(@nodes, old @nodes)
 
-  if @network.send(message) is some(loss) { @record(tick, message, loss) }
+  if @network.send(message) is some(loss) { @record(tick, message, :lost(loss)) }
 }
 
-fn Simulation.record(edit self, tick: Int, message: Message, loss: Loss?) {
-  if edit @events is some(events) { events.push(Event { tick, message, loss }) }
+fn Simulation.record(edit self, tick: Int, message: Message, fate: Fate) {
+  if edit @events is some(events) { events.push(Event { tick, message, fate }) }
 }
 
 // These are just the phones that missed a collector, each with just the collectors that it missed.

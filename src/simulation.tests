@@ -163,7 +163,7 @@ fn closes_at(ended: RoundResult, node: Node) -> Int {
 fn ticks_to_spare(ended: RoundResult, phone: Size, collector: Size) -> Int? {
   first = try ended.events.first_where(event => {
     Message { round, from, to, .. } = event.message
-    event.loss is none
+    event.fate is not :lost(_)
       and round == ended.round
       and from == :phone(phone)
       and to == :collector(collector)
@@ -211,7 +211,7 @@ test "a phone is counted just if the trace shows its shares reaching every colle
 
 fn model_outcome(ended: RoundResult, setup: Setup, counted: [Size], minutes: [Minutes]) -> Outcome {
   heard = ended.events.filter(
-    event => event.loss is none
+    event => event.fate is not :lost(_)
       and event.message.round == ended.round
       and event.message.to is :analyst
   )
@@ -250,7 +250,7 @@ test "messages arrive up to a round's last tick, and are lost just if their coll
   for _ in 0..30 {
     ended = simulation.run_round([30, 45, 0, 120], is_traced: true)
     for event in ended.events {
-      expect (event.loss == :receiver_down) == is_out(ended, event.message.to, event.tick)
+      expect (event.fate == :lost(:receiver_down)) == is_out(ended, event.message.to, event.tick)
       ticks.add(event.tick)
     }
   }

@@ -17,13 +17,14 @@ fn split_line(sender: Phone, minutes: Minutes) -> Text {
 }
 
 fn event_line(event: Event, round: Size) -> Text {
-  Event { tick, message, loss } = event
-  remark = match loss {
-    some(:by_chance) => " (lost)"
-    some(:link_cut) => " (lost: the link is cut)"
-    some(:receiver_down) => " (lost: {message.to} is down)"
-    none if message.round != round => " (ignored: it's from round {message.round})"
-    none => ""
+  Event { tick, message, fate } = event
+  remark = match fate {
+    :lost(:by_chance) => " (lost)"
+    :lost(:link_cut) => " (lost: the link is cut)"
+    :lost(:receiver_down) => " (lost: {message.to} is down)"
+    _ if message.round != round => " (ignored: it's from round {message.round})"
+    :too_late => " (ignored: {message.to} has closed)"
+    :delivered => ""
   }
 
   "| tick {"{tick}".pad_start(2)}  {message.from} -> {message.to}: {describe(message.body)}{remark}"

@@ -1,21 +1,24 @@
 import ./downtime { Risks }
-import ./network { Faults, Loss }
+import ./network { Faults }
 import ./protocol { Message, Setup, Verdict }
-import ./simulation { Simulation }
+import ./simulation { Fate, Simulation }
 
-fn line_for(round: Size, loss: Loss?) -> Text {
+// What follows a share's line in round 3.
+fn remark_for(round: Size, fate: Fate) -> Text? {
   message = Message { round, from: :phone(0), to: :collector(1), body: :share(42) }
-  events = [Event { tick: 5, message, loss }]
+  events = [Event { tick: 5, message, fate }]
   ended = RoundResult { round: 3, outcome: :too_few([]), excluded: [], events }
-  round_lines(ended, [], [])[1]
+  round_lines(ended, [], [])[1].strip_prefix("| tick  5  phone 1 -> collector 2: share 42")
 }
 
-test line_for {
-  3, none           => "| tick  5  phone 1 -> collector 2: share 42"
-  3, :by_chance     => "| tick  5  phone 1 -> collector 2: share 42 (lost)"
-  3, :link_cut      => "| tick  5  phone 1 -> collector 2: share 42 (lost: the link is cut)"
-  3, :receiver_down => "| tick  5  phone 1 -> collector 2: share 42 (lost: collector 2 is down)"
-  2, none           => "| tick  5  phone 1 -> collector 2: share 42 (ignored: it's from round 2)"
+test remark_for {
+  3, :delivered            => ""
+  3, :too_late             => " (ignored: collector 2 has closed)"
+  3, :lost(:by_chance)     => " (lost)"
+  3, :lost(:link_cut)      => " (lost: the link is cut)"
+  3, :lost(:receiver_down) => " (lost: collector 2 is down)"
+  2, :delivered            => " (ignored: it's from round 2)"
+  2, :too_late             => " (ignored: it's from round 2)"
 }
 
 expect split_line(Phone.new(0, 1, 30, [5, 7]), 30) == "| phone 1 played 30 = 5 + 7 + 18"
