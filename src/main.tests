@@ -207,3 +207,14 @@ test "the trace says that a share which came after closing was ignored" with sce
         + "(ignored: collector 1 has closed)"
   })
 }
+
+test "the trace says that a roster lost in an outage was from an earlier round" with scenarios {
+  with_tool(() => {
+    faults = "--delay 40 --outages 50 --dropouts 30"
+    printed = run_command("--phones 3 --collectors 2 --rounds 2 {faults} --trace").stdout
+    expect printed.lines()
+        .last_where(line => line.contains("tick 24  collector 1 -> collector 2: r"))
+      == "| tick 24  collector 1 -> collector 2: roster of phones 2, 3 "
+        + "(lost: collector 2 is down, and it's from round 1)"
+  })
+}
