@@ -52,3 +52,13 @@ test "a phone missed a collector just if no share between them is shown without 
     }
   })
 }
+
+test "whatever became of a message, its round is named just if that's an earlier one" (
+  event: Event,
+) {
+  for (sent_in, shown_in) in [(1, 1), (1, 2), (2, 2), (2, 9)] {
+    message = Message { ..event.message, round: sent_in }
+    line = event_line(Event { ..event, message }, shown_in)
+    expect line.contains("from round {sent_in}") == (sent_in < shown_in)
+  }
+}
