@@ -1,6 +1,7 @@
 // Shows a round from above, with the secrets that no one node sees. Each line begins with a bar.
+import ./network { Loss }
 import ./phone { Phone }
-import ./protocol { Body }
+import ./protocol { Body, Node }
 import ./report { numbered }
 import ./shares { Minutes }
 import ./simulation { Event, RoundResult }
@@ -18,16 +19,25 @@ fn split_line(sender: Phone, minutes: Minutes) -> Text {
 
 fn event_line(event: Event, round: Size) -> Text {
   Event { tick, message, fate } = event
+  is_old = message.round != round
+  origin = "it's from round {message.round}"
   remark = match fate {
-    :lost(:by_chance) => " (lost)"
-    :lost(:link_cut) => " (lost: the link is cut)"
-    :lost(:receiver_down) => " (lost: {message.to} is down)"
-    _ if message.round != round => " (ignored: it's from round {message.round})"
+    :lost(loss) if is_old => " ({describe_loss(loss, message.to)}, and {origin})"
+    :lost(loss) => " ({describe_loss(loss, message.to)})"
+    _ if is_old => " (ignored: {origin})"
     :too_late => " (ignored: {message.to} has closed)"
     :delivered => ""
   }
 
   "| tick {"{tick}".pad_start(2)}  {message.from} -> {message.to}: {describe(message.body)}{remark}"
+}
+
+fn describe_loss(loss: Loss, receiver: Node) -> Text {
+  match loss {
+    :by_chance => "lost"
+    :link_cut => "lost: the link is cut"
+    :receiver_down => "lost: {receiver} is down"
+  }
 }
 
 fn describe(body: Body) -> Text {
