@@ -21,3 +21,7 @@ counts=$(yes 999999999 | head -n 10000 | paste -sd , -)
 "$PROGRAM" --counts "$counts" --collectors 5 --cut p7:c5 > out
 grep -qx 'Round 1: 9,998,999,990,001 minutes from 9,999 of 10,000 phones' out
 grep -qx '  contributors: phones 1-6, 8-10000' out
+
+# One phone in ten is cut off. This takes a few seconds at most, as it does with no cuts.
+timeout 30 "$PROGRAM" --phones 300000 --rounds 1 $(seq -f '--cut=p%g:c2' 30000) > out
+grep -qx '  contributors: phones 30001-300000' out
