@@ -12,7 +12,7 @@ pub data Faults {
   loss: Percent = 0,
   duplicates: Percent = 0,
   max_delay: Delay = 1,  // in ticks
-  cuts: List<Link> = [],
+  cuts: Set<Link> = Set(),
 }
 
 // Why a message didn't get through.
@@ -47,7 +47,7 @@ pub fn Network.send(edit self, message: Message) -> Loss? {
     identical(packet.message, message) or (old self).carries(packet.message)
   }
 
-  if @faults.cuts.any(link => link.joins(message.from, message.to)) { return :link_cut }
+  if @faults.is_cut(message.from, message.to) { return :link_cut }
   if happens(@faults.loss, edit @rng) { return :by_chance }
   @launch(message)
   if happens(@faults.duplicates, edit @rng) { @launch(message) }
@@ -76,6 +76,6 @@ fn Network.launch(edit self, message: Message) {
 
 fn is_earlier(a: Packet, b: Packet) -> Bool { (a.due, a.order) < (b.due, b.order) }
 
-fn Link.joins(self, from: Node, to: Node) -> Bool {
-  (@a == from and @b == to) or (@a == to and @b == from)
+fn Faults.is_cut(self, from: Node, to: Node) -> Bool {
+  @cuts.has(Link { a: from, b: to }) or @cuts.has(Link { a: to, b: from })
 }

@@ -48,15 +48,17 @@ test "a chance is right to within half a percent, and 0 and 100 are certain" {
   }
 }
 
+fn cut_between(a: Node, b: Node) -> Faults { Faults { cuts: Set.of([Link { a, b }]) } }
+
 test "a cut stops both directions of its own link, and no other" {
-  expect count_arrivals(Faults { cuts: [Link { a: :phone(0), b: :collector(0) }] }) == 0
-  expect count_arrivals(Faults { cuts: [Link { a: :collector(0), b: :phone(0) }] }) == 0
-  expect count_arrivals(Faults { cuts: [Link { a: :phone(0), b: :collector(1) }] }) == 100
+  expect count_arrivals(cut_between(:phone(0), :collector(0))) == 0
+  expect count_arrivals(cut_between(:collector(0), :phone(0))) == 0
+  expect count_arrivals(cut_between(:phone(0), :collector(1))) == 100
 }
 
 test "each of many cuts works, however long the run" {
   cuts = List.filled_by(10, id => Link { a: :phone(id), b: :collector(0) })
-  var network = Network.new(Faults { cuts }, random.new(1))
+  var network = Network.new(Faults { cuts: Set.of(cuts) }, random.new(1))
   for _ in 0..300 {
     for cut in cuts {
       expect network.send(Message { round: 1, from: cut.a, to: cut.b, body: :receipt }) == :link_cut

@@ -63,7 +63,7 @@ pub fn Options.faults(self) -> Faults {
     loss: @loss,
     duplicates: @duplicates,
     max_delay: @delay,
-    cuts: @cuts.map(cut => cut.link),
+    cuts: Set.of(@cuts.map(cut => cut.link)),
   }
 }
 
@@ -80,7 +80,7 @@ pub spec fn Options.asks_for_faults(self, faults: Faults, risks: Risks) -> Bool 
   faults.loss == @loss
     and faults.duplicates == @duplicates
     and faults.max_delay == @delay
-    and faults.cuts == @cuts.map(cut => cut.link)
+    and faults.cuts == Set.of(@cuts.map(cut => cut.link))
     and risks.dropouts == @dropouts
     and risks.outages == @outages
 }

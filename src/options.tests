@@ -3,7 +3,7 @@ fn parsed(line: Str) -> Options { cli.parse<Options>("totals", line.words().list
 test "by default the minimum is 3, and there are no faults" {
   chosen = parsed("")
   expect chosen.setup() == Setup { phones: 8, collectors: 3, minimum: 3 }
-  expect chosen.faults() == Faults { loss: 0, duplicates: 0, max_delay: 1, cuts: [] }
+  expect chosen.faults() == Faults { loss: 0, duplicates: 0, max_delay: 1, cuts: Set() }
   expect chosen.risks() == Risks { dropouts: 0, outages: 0 }
   expect chosen.round_count() == 5 and chosen.seed == 1 and not chosen.trace
 }
@@ -17,7 +17,7 @@ test "each option sets its own number" {
   cuts = [Link { a: :phone(1), b: :collector(2) }, Link { a: :collector(0), b: :analyst }]
   expect chosen.setup() == Setup { phones: 11, collectors: 12, minimum: 13 }
   expect chosen.round_count() == 14 and chosen.seed == 15
-  expect chosen.faults() == Faults { loss: 16, duplicates: 17, max_delay: 18, cuts }
+  expect chosen.faults() == Faults { loss: 16, duplicates: 17, max_delay: 18, cuts: Set.of(cuts) }
   expect chosen.risks() == Risks { dropouts: 19, outages: 20 }
 }
 

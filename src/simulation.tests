@@ -8,7 +8,7 @@ type SmallMinimum = Int where 2 <= it <= 4
 const four_phones = Setup { phones: 4, collectors: 3, minimum: 3 }
 
 fn run_with_cuts(cuts: [Link]) -> RoundResult {
-  var simulation = Simulation.new(four_phones, Faults { cuts }, Risks {}, 1)
+  var simulation = Simulation.new(four_phones, Faults { cuts: Set.of(cuts) }, Risks {}, 1)
   simulation.run_round([30, 45, 0, 120])
 }
 
