@@ -176,12 +176,7 @@ pub spec fn Cluster.has_sent(self, message: Message) -> Bool {
 
 pub fn Cluster.outcome(self) -> Outcome {
   claim is_exact(result, @minutes, @setup.minimum)
-  claim match result {
-    :published(contributors, _) => @reached_all(contributors)
-    :too_few(reached) => @reached_all(reached) and reached.size < @setup.minimum
-    :no_verdict(_) => any verdict in @analyst.verdicts { verdict is none }
-    :lists_differ => false
-  }
+  claim @explains(result)
 
   outcome = @analyst.outcome()
   prove every id, heard in @analyst.verdicts {
@@ -203,6 +198,18 @@ pub fn Cluster.outcome(self) -> Outcome {
   }
 
   outcome
+}
+
+// The outcome lists the right phones or collectors, and any reason that it gives is true.
+pub spec fn Cluster.explains(self, outcome: Outcome) -> Bool {
+  match outcome {
+    :published(contributors, _) => @reached_all(contributors)
+    :too_few(reached) => @reached_all(reached) and reached.size < @setup.minimum
+    :no_verdict(silent) => not silent.is_empty() and every id: Size {
+      silent.has(id) == (id < @setup.collectors and @analyst.verdicts[id] is none)
+    }
+    :lists_differ => false
+  }
 }
 
 // These are just the phones from which every collector holds a share.

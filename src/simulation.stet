@@ -60,7 +60,7 @@ pub fn Simulation.new(setup: Setup, faults: Faults, risks: Risks, seed: Int) -> 
 pub fn Simulation.run_round(edit self, minutes: [Minutes], is_traced: Bool = false) -> RoundResult {
   require minutes.size == @nodes.setup.phones
   claim is_exact(result.outcome, minutes, @nodes.setup.minimum)
-
+  claim @nodes.explains(result.outcome)
   claim are_exclusions(result.excluded, @nodes)
 
   // No phone is both counted and excluded, and none goes unmentioned.
