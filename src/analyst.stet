@@ -37,6 +37,15 @@ pub fn Analyst.wake(self, tick: Int) -> List<Message> {
 }
 
 pub fn Analyst.receive(edit self, message: Message) {
+  // It has heard from a collector if, and only if, that one's verdict for this round has arrived.
+  claim every id, heard in @verdicts {
+    (heard is not none)
+      == ((old @verdicts)[id] is not none
+        or (message.round == @round
+          and message.from == :collector(id)
+          and message.body is :verdict(_)))
+  }
+
   if message.round != @round { return }
   if message.body is :verdict(verdict) and message.from is :collector(id) and id < @verdicts.size {
     if @verdicts[id] is none { @verdicts[id] = verdict }

@@ -46,6 +46,13 @@ test "short delays and duplicates exclude nobody" (
     }
 }
 
+test "a round with no faults gets through, with any number of collectors up to 40" {
+  for collectors in 2..=40 {
+    var simulation = Simulation.new(Setup { ..four_phones, collectors }, Faults {}, Risks {}, 1)
+    expect simulation.run_round([30, 45, 0, 120]).outcome == :published([0, 1, 2, 3], 195)
+  }
+}
+
 test "retries get most rounds through heavy loss" {
   var simulation = Simulation.new(four_phones, Faults { loss: 20, max_delay: 3 }, Risks {}, 1)
   var complete = 0
