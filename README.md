@@ -38,8 +38,9 @@ choose the counts and the broken links. Add `--trace` to see each phone's shares
       excluded: phone 2 didn't reach collector 3
     1 round: 1 published, 0 abandoned
 
-A round of a million phones takes about 11 seconds and 600 MB. Memory grows with phones times
-collectors, so it runs out long before the largest numbers that the options accept.
+A round of a million phones takes 3 to 11 seconds, depending on the machine, and 600 MB. Memory
+grows with phones times collectors, with the square of the collectors, and with the number of rounds
+that `--delay` spans. So it runs out long before the largest numbers that the options accept.
 
 ## What's proved
 
@@ -72,8 +73,8 @@ reordered or held over to a later round, and whenever each node wakes.
 - The proof that shares fit every count is about one phone's shares in one round. There's no proof
   of how much can be learned from those together with the collectors' sums.
 - They don't say that any message is sent or arrives, so they'd allow every round to be abandoned.
-- They take the simulator's word for when a collector is down, and for which stream of the seed is
-  the masks' own.
+- They take the simulator's word for the time, for when a collector is down, for which stream of the
+  seed is the masks' own, and that it applies the faults that it was given.
 - They don't rule out a panic. Indexes and arithmetic that aren't proved safe are checked at run
   time, and so is that a round has a count for each phone.
 
@@ -85,14 +86,17 @@ reordered or held over to a later round, and whenever each node wakes.
 - That the shares which any two of three collectors hold are evenly spread, that shares show no
   pattern across phones, rounds or seeds, and that they don't follow the invented counts.
 - Reading the options and their defaults, and when and how often each fault happens.
-- The words and numbers of the printed report and trace.
+- The words and numbers of the printed report and trace, and that the trace marks each share that
+  came too late and each message from an earlier round.
 
 ## What the model leaves out
 
 Nodes follow their rules, links are private, and a collector keeps its state through an outage.
-Shares come from the seed, so they aren't really secret. Collectors who all collude learn every
-count. A total also says something by itself: one of 0 means that nobody played, and two rounds with
-the same counts but different contributors give away the difference.
+Shares come from the seed, so they aren't really secret: the last collector could learn every count
+by guessing it. Collectors who all collude learn every count too. A total also says something by
+itself: one of 0 means that nobody played, and two rounds with the same counts but different
+contributors give away the difference. Sums that reach the analyst late still add up to an abandoned
+round's total, though never for a group below the minimum.
 
 ## The code
 
