@@ -158,7 +158,9 @@ pub fn Cluster.deliver(edit self, message: Message) -> Message? {
 
 // Whether this is a share for a collector that has closed.
 pub fn Cluster.is_too_late(self, message: Message) -> Bool {
-  message.body is :share(_) and message.to is :collector(id) and not @collectors[id].is_open()
+  message.body is :share(_)
+    and message.to is :collector(id)
+    and @collectors[id].roster() is not none
 }
 
 pub spec fn has_received(now: Collector, was: Collector, message: Message) -> Bool {

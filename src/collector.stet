@@ -58,7 +58,7 @@ pub fn Collector.new(id: Size, round: Size, setup: Setup) -> Collector {
 
 pub fn Collector.roster(self) -> read Roster? { @rosters[@id] }
 
-pub fn Collector.is_open(self) -> Bool { @rosters[@id] is none }
+pub spec fn Collector.is_open(self) -> Bool { @rosters[@id] is none }
 
 // Closes if it's time, and asks for the rosters that it lacks.
 pub fn Collector.wake(edit self, tick: Int) -> List<Message> {
@@ -70,7 +70,7 @@ pub fn Collector.wake(edit self, tick: Int) -> List<Message> {
 
   var outbox = List<Message>()
   if tick < closing_tick { return outbox }
-  if @is_open() { @file_roster(@id, Frozen.of(Set.of(@held.keys()))) }
+  if @roster() is none { @file_roster(@id, Frozen.of(Set.of(@held.keys()))) }
   for peer, roster in @rosters {
     if roster is not none { continue }
     outbox.push(Message {
@@ -100,7 +100,7 @@ pub fn Collector.receive(edit self, message: Message) -> Message? {
 
   if message.round != @round { return none }
   match (message.from, message.body) {
-    (:phone(phone), :share(share)) if @is_open() => {
+    (:phone(phone), :share(share)) if @roster() is none => {
       if not @held.has(phone) { @held[phone] = share }
       message.reply(:receipt)
     }
