@@ -4,7 +4,11 @@ import ./network { Percent, happens }
 import ./protocol { Node, Setup, round_ticks }
 
 // The chance in each round that a phone drops out, and that a collector has an outage.
-pub data Risks { dropouts: Percent = 0, outages: Percent = 0 }
+pub data Risks {
+  dropouts: Percent = 0,
+  outages: Percent = 0,
+  staged: Map<Size, Outage> = Map(),  // by collector, in place of its chance outage
+}
 
 // The collector comes back at tick `until`, with all that it held.
 pub data Outage { from: Int, until: Int }
@@ -26,13 +30,19 @@ pub fn Downtime.draw(risks: Risks, setup: Setup, edit rng: Rng) -> Downtime {
   }
 
   for collector in 0..setup.collectors {
-    if not happens(risks.outages, edit rng) { continue }
-    from = rng.below(round_ticks)
-    until = min(from + rng.between(1, round_ticks), round_ticks)
-    downtime.outages[collector] = Outage { from, until }
+    // This is drawn even if it's replaced, so that the seed's other faults stay as they were.
+    by_chance = draw_outage(risks.outages, edit rng)
+    outage = risks.staged.get(collector) else by_chance else continue
+    downtime.outages[collector] = outage
   }
 
   downtime
+}
+
+fn draw_outage(chance: Percent, edit rng: Rng) -> Outage? {
+  if not happens(chance, edit rng) { return none }
+  from = rng.below(round_ticks)
+  Outage { from, until: min(from + rng.between(1, round_ticks), round_ticks) }
 }
 
 pub fn Downtime.is_down(self, node: Node, tick: Int) -> Bool {

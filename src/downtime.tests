@@ -36,3 +36,17 @@ test "an outage starts at any tick, and ends with its round at the latest" {
   expect outages.all(outage => 0 <= outage.from < outage.until <= 100)
   expect Set.of(outages.map(outage => outage.from)).size == 100
 }
+
+test "a staged outage replaces its collector's own, and changes nothing else" (seed: Int) {
+  var rng = random.new(seed), staged_rng = random.new(seed)
+  setup = Setup { phones: 6, collectors: 3, minimum: 3 }
+  outage = Outage { from: 45, until: 100 }
+  risks = Risks { dropouts: 50, outages: 50 }
+  staged_risks = Risks { ..risks, staged: Map.of_pairs([(1, outage)]) }
+  for _ in 0..5 {
+    var expected = Downtime.draw(risks, setup, edit rng)
+    expected.outages[1] = outage
+    staged = Downtime.draw(staged_risks, setup, edit staged_rng)
+    expect staged == expected and staged.outages.keys().is_sorted()
+  }
+}

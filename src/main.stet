@@ -55,7 +55,7 @@ fn run(chosen: Options) {
 
 fn main() -> u8 {
   chosen = cli.read<Options>("totals") catch e { return cli.report(e) }
-  if chosen.cut_problem() is some(problem) { return cli.report(cli.invalid("totals", problem)) }
+  if chosen.problem() is some(problem) { return cli.report(cli.invalid("totals", problem)) }
   run(chosen)
   0
 }

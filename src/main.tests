@@ -218,3 +218,34 @@ test "the trace says that a roster lost in an outage was from an earlier round" 
         + "(lost: collector 2 is down, and it's from round 1)"
   })
 }
+
+test "a staged outage comes in every round, and acts like any other" with scenarios {
+  with_tool(() => {
+    expect run_command("--rounds 2 --down c3:10-20 --down c2:50-100") == CommandResult {
+      stdout: """
+        Round 1: abandoned, no verdict from collector 2
+          outage: collector 2, from tick 50 to 100
+          outage: collector 3, from tick 10 to 20
+        Round 2: abandoned, no verdict from collector 2
+          outage: collector 2, from tick 50 to 100
+          outage: collector 3, from tick 10 to 20
+        2 rounds: 0 published, 2 abandoned
+
+        """,
+    }
+  })
+}
+
+test "bad staged outages are refused" with scenarios {
+  with_tool(() => {
+    for down in [
+      "c2", "c2:45", "c2:45-", "c2:-5-9", "c2:+5-9", "c2:1.5-9", "c2:1-2-3", "c2:9-9", "c2:9-5",
+      "c2:0-101", "c2:0-99999999999999999999", "c0:1-2", "p1:1-2", "analyst:1-2",
+    ] {
+      expect_refusal("--down {down}", "--down must be a collector and two ticks from 0 to 100")
+    }
+
+    expect_refusal("--down c4:1-2", "--down: there's no collector 4")
+    expect_refusal("--down c2:1-2 --down c1:1-2 --down c2:5-6", "--down: collector 2 can only")
+  })
+}

@@ -1,9 +1,9 @@
 // The command line, and the counts and faults that it asks for.
 import cli
 import random { Rng }
-import ./downtime { Risks }
+import ./downtime { Outage, Risks }
 import ./network { Delay, Faults, Link, Percent }
-import ./protocol { CollectorCount, GroupSize, Node, PhoneCount, Setup }
+import ./protocol { CollectorCount, GroupSize, Node, PhoneCount, Setup, round_ticks }
 import ./shares { Minutes, max_phones }
 
 const default_phones = 8
@@ -25,6 +25,7 @@ pub data Options {
   delay: Delay = 1,  // the longest that a message takes, where a round is 100 ticks
   dropouts: Percent = 0,  // the chance that a phone drops out of a round
   outages: Percent = 0,  // the chance that a collector is down for part of a round
+  downs: List<Down>,  // a collector's outage in every round, such as c2:45-100
   cuts: List<Cut>,  // a link that carries nothing, such as p2:c3, c1:c2 or c1:analyst
   trace: Bool = false,  // also show each phone's secret, and every message
 }
@@ -40,6 +41,7 @@ pub Options is cli.Cli {
   delay as "--delay TICKS",
   dropouts as "--dropouts PERCENT",
   outages as "--outages PERCENT",
+  downs as "--down COLLECTOR:FROM-TO",
   cuts as "--cut NODE:NODE"
 }
 
@@ -67,7 +69,10 @@ pub fn Options.faults(self) -> Faults {
   }
 }
 
-pub fn Options.risks(self) -> Risks { Risks { dropouts: @dropouts, outages: @outages } }
+pub fn Options.risks(self) -> Risks {
+  staged = Map.of_pairs(@downs.map(down => (down.collector, down.outage)))
+  Risks { dropouts: @dropouts, outages: @outages, staged }
+}
 
 // main's claims use these two, which mustn't call the functions above that they check.
 pub spec fn Options.asks_for_setup(self, setup: Setup) -> Bool {
@@ -83,10 +88,14 @@ pub spec fn Options.asks_for_faults(self, faults: Faults, risks: Risks) -> Bool 
     and faults.cuts == Set.of(@cuts.map(cut => cut.link))
     and risks.dropouts == @dropouts
     and risks.outages == @outages
+    and risks.staged == Map.of_pairs(@downs.map(down => (down.collector, down.outage)))
 }
 
+// Says what's wrong, if the options don't fit together.
+pub fn Options.problem(self) -> LogLine? { @cut_problem() else @down_problem() }
+
 // A cut that would do nothing is surely a slip, so this says what's wrong with the first such one.
-pub fn Options.cut_problem(self) -> LogLine? {
+fn Options.cut_problem(self) -> LogLine? {
   for cut in @cuts {
     Link { a, b } = cut.link
     for node in [a, b] {
@@ -96,6 +105,17 @@ pub fn Options.cut_problem(self) -> LogLine? {
     if a == b or (a is not :collector(_) and b is not :collector(_)) {
       return "--cut: there's no link between {a} and {b}"
     }
+  }
+
+  none
+}
+
+fn Options.down_problem(self) -> LogLine? {
+  var seen = Set<Size>()
+  for down in @downs {
+    node = Node.collector(down.collector)
+    if not @setup().has(node) { return "--down: there's no {node}" }
+    if not seen.add(down.collector) { return "--down: {node} can only have one outage" }
   }
 
   none
@@ -129,6 +149,29 @@ pub Cut is FromText {
   fn read(text: Str) -> Cut? {
     (a, b) = text.cut(':')
     Cut { link: Link { a: try parse_node(a), b: try parse_node(try b) } }
+  }
+}
+
+pub data Down { collector: Size, outage: Outage }
+  where 0 <= outage.from < outage.until <= round_ticks
+
+pub Down is Shown {
+  fn text(self) -> Text {
+    "{short_name(:collector(@collector))}:{@outage.from}-{@outage.until}"
+  }
+}
+
+pub Down is FromText {
+  misfit = "must be a collector and two ticks from 0 to 100, the smaller first, as in c2:45-100"
+
+  fn read(text: Str) -> Down? {
+    (name, ticks) = text.cut(':')
+    :collector(collector) = try parse_node(name) else return none
+    (first, second) = (try ticks).cut('-')
+    from = try first.parse_digits(10)
+    until = try (try second).parse_digits(10)
+    if not (0 <= from < until <= round_ticks) { return none }
+    Down { collector, outage: Outage { from: Int(from), until: Int(until) } }
   }
 }
 

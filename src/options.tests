@@ -34,3 +34,14 @@ test "counts and cuts are read as they were written" (counts: Counts, cut: Cut) 
 
 // The largest id is written as a number that is itself too large for an id.
 expect parse_id("72057594037927937") == 1 << 56
+
+test "a staged outage is read as it was written, just if its ticks are in order and in the round" {
+  for from in 0..=101 {
+    for until in 0..=101 {
+      text = "c2:{from}-{until}"
+      expect (Down.read(text) is not none) == (from < until <= 100)
+      down = Down.read(text) else continue
+      expect down == Down { collector: 1, outage: Outage { from, until } } and "{down}" == text
+    }
+  }
+}
