@@ -38,7 +38,7 @@ pub type Cluster {
   }
   // Every mask of every round is a draw of its own, from one generator that never starts again.
   claim every each in @phones { has_own_masks(each, @setup, @dealer.origin) }
-  claim @dealer.dealt == first_draw(@setup, @round + 1, 0)
+  claim @dealer.dealt == first_draw(@setup, @round + 1, 0) and @dealer.modulus == @setup.modulus()
   claim every method {
     @dealer.origin == old @dealer.origin and @round >= old @round
   }
@@ -65,27 +65,30 @@ spec fn is_discreet(message: Message) -> Bool {
     and if message.to is :analyst { message.body is :verdict(_) }
 }
 
-// All of a phone's shares but the last are the draws that are set aside for it in its round.
+// A phone's masks are the draws that are set aside for it in its round. Without a quorum, they're
+// all of its shares but the last.
 spec fn has_own_masks(sender: Phone, setup: Setup, origin: Rng) -> Bool {
-  every to in 0..sender.shares.size - 1 {
-    sender.shares[to] == nth_draw(origin, first_draw(setup, sender.round, sender.id) + to)
+  first = first_draw(setup, sender.round, sender.id)
+  used = if setup.quorum is none { sender.shares } else { sender.coefficients }
+  every at in 0..setup.masks_per_phone() {
+    at < used.size and used[at] == nth_draw(origin, setup.modulus(), first + at)
   }
 }
 
 spec fn first_draw(setup: Setup, round: Int, phone: Int) -> Int {
-  ((round - 1) * setup.phones + phone) * (setup.collectors - 1)
+  ((round - 1) * setup.phones + phone) * setup.masks_per_phone()
 }
 
-// Says which mask is meant: the one that a phone sends to a collector in a round.
-pub spec data MaskUse { round: Size, phone: Size, to: Size }
+// Says which mask is meant: the one at this place among a phone's masks in a round.
+pub spec data MaskUse { round: Size, phone: Size, at: Size }
 
 // No draw is set aside twice, whether for one phone, for two phones or in two rounds.
 pub proof fn no_draw_is_shared(setup: Setup, a: MaskUse, b: MaskUse) {
-  require a.phone < setup.phones, a.to < setup.collectors - 1
-  require b.phone < setup.phones, b.to < setup.collectors - 1
+  require a.phone < setup.phones, a.at < setup.masks_per_phone()
+  require b.phone < setup.phones, b.at < setup.masks_per_phone()
   require a != b
 
-  claim first_draw(setup, a.round, a.phone) + a.to != first_draw(setup, b.round, b.phone) + b.to
+  claim first_draw(setup, a.round, a.phone) + a.at != first_draw(setup, b.round, b.phone) + b.at
 }
 
 // It's in round 0, in which no phone takes part. Every mask will come from `mask_rng`.
@@ -96,7 +99,7 @@ pub fn Cluster.new(setup: Setup, mask_rng: Rng) -> Cluster {
     setup,
     collectors: new_collectors(0, setup),
     analyst: Analyst.new(0, setup),
-    dealer: Dealer.new(mask_rng),
+    dealer: Dealer.new(mask_rng, setup.modulus()),
   }
 }
 
@@ -233,15 +236,24 @@ pub spec fn is_exact(outcome: Outcome, minutes: [Minutes], minimum: Int) -> Bool
 
 fn new_phones(round: Size, setup: Setup, minutes: [Minutes], edit dealer: Dealer) -> List<Phone> {
   proved require minutes.size == setup.phones and dealer.dealt == first_draw(setup, round, 0)
+  proved require dealer.modulus == setup.modulus()
   claim are_dealt(result, round, setup, minutes)
   claim every each in result { has_own_masks(each, setup, dealer.origin) }
   claim dealer.dealt == first_draw(setup, round + 1, 0) and dealer.origin == old dealer.origin
+  claim dealer.modulus == old dealer.modulus
 
   var phones = List<Phone>()
   for id, played in minutes {
     invariant dealer.dealt == first_draw(setup, round, id)
 
-    phones.push(Phone.new(id, round, played, dealer.deal(setup.collectors - 1)))
+    dealt = dealer.deal(setup.masks_per_phone())
+    phones.push(
+      if setup.quorum is none {
+        Phone.new(id, round, played, dealt)
+      } else {
+        Phone.for_quorum(id, round, played, dealt, setup.collectors)
+      }
+    )
   }
 
   phones

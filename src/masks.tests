@@ -1,5 +1,8 @@
+import ./polynomial { prime }
+
 test "each deal carries on where the last one stopped" (seed: Int) {
-  var rng = random.new(seed), dealer = Dealer.new(random.new(seed))
+  modulus = each(shares.modulus, prime)
+  var rng = random.new(seed), dealer = Dealer.new(random.new(seed), modulus)
   for count in [2, 0, 3] {
     expect dealer.deal(count) == List.filled_by(count, _ => Share(rng.below(modulus)))
   }

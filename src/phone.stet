@@ -1,4 +1,5 @@
 // A phone's rules: split the count once, and send each collector its share until it has a receipt.
+import ./polynomial
 import ./protocol { Message, closing_tick }
 import ./shares { Minutes, Share, modulus }
 
@@ -6,13 +7,17 @@ import ./shares { Minutes, Share, modulus }
 pub type Phone {
   pub readonly id: Size,
   pub readonly round: Size,
-  pub readonly shares: List<Share>,  // one for each collector
+  pub readonly shares: List<Share>,             // one for each collector
+  pub readonly coefficients: List<Share> = [],  // with a quorum, its masks, which the trace shows
   has_receipt: List<Bool>,
 }
   claim @has_receipt.size == @shares.size
   // A retry has the same share as the first try. Shares from two splits wouldn't cancel.
   claim every method {
-    @shares == old @shares and @id == old @id and @round == old @round
+    @shares == old @shares
+      and @coefficients == old @coefficients
+      and @id == old @id
+      and @round == old @round
   }
 
 // `masks` has a random number for every collector but the last. The count itself isn't kept.
@@ -23,6 +28,19 @@ pub fn Phone.new(id: Size, round: Size, minutes: Minutes, masks: [Share]) -> Pho
 
   parts = shares.split(minutes, masks)
   Phone { id, round, has_receipt: List.filled(parts.size, false), shares: parts }
+}
+
+// `masks` has one random number fewer than the quorum.
+pub fn Phone.for_quorum(
+  id: Size,
+  round: Size,
+  minutes: Minutes,
+  masks: [Share],
+  collectors: Size,
+) -> Phone {
+  parts = polynomial.split(minutes, masks, collectors)
+  has_receipt = List.filled(parts.size, false)
+  Phone { id, round, shares: parts, coefficients: masks, has_receipt }
 }
 
 pub fn Phone.wake(self, tick: Int) -> List<Message> {

@@ -21,3 +21,8 @@ test "a phone gives up when the collectors close" {
   expect phone.wake(39).size == 2
   expect phone.wake(40).is_empty()
 }
+
+test "with a quorum, each collector is sent the polynomial's value at its own number" {
+  expect Phone.for_quorum(4, 7, 30, [5], 3).wake(0)
+    == [share_for(0, 35), share_for(1, 40), share_for(2, 45)]
+}

@@ -1,5 +1,6 @@
 // What the nodes say to each other, and when.
-import ./shares { Share, max_phones }
+import ./polynomial { max_collectors, prime }
+import ./shares { Modulus, Share, max_phones }
 
 // Phones and collectors are numbered from 0 here, and from 1 for the user.
 pub type Node = phone(Size) | collector(Size) | analyst
@@ -23,7 +24,20 @@ pub type CollectorCount = Int
 pub type GroupSize = Int where it >= 2, "must be at least 2, or a total could be one player's"
 
 // What every node knows before the first round.
-pub data Setup { phones: PhoneCount, collectors: CollectorCount, minimum: GroupSize }
+pub data Setup {
+  phones: PhoneCount,
+  collectors: CollectorCount,
+  minimum: GroupSize,
+  quorum: Size? = none,  // how many collectors' sums give the total, if that's fewer than all
+} where if quorum is some(needed) { collectors / 2 < needed < collectors <= max_collectors }
+
+// One fewer than the number of shares that give a count back.
+pub fn Setup.masks_per_phone(self) -> Size { (@quorum else @collectors) - 1 }
+
+// Where masks, shares and sums wrap around.
+pub fn Setup.modulus(self) -> Modulus {
+  if @quorum is none { shares.modulus } else { prime }
+}
 
 pub fn Setup.nodes(self) -> List<Node> {
   List.filled_by(@phones, id => Node.phone(id))

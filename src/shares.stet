@@ -9,6 +9,7 @@ pub const max_phones = 1_000_000_000
 
 pub type Minutes = Int where 0 <= it <= max_minutes
 pub type Share = Int where 0 <= it < modulus
+pub type Modulus = Int where 1 <= it <= modulus
 
 pub fn add_up(shares: [Share]) -> Share {
   claim result == shares.sum() % modulus

@@ -6,6 +6,7 @@ type FewCollectors = Int where 2 <= it <= 4
 type SmallMinimum = Int where 2 <= it <= 4
 
 const four_phones = Setup { phones: 4, collectors: 3, minimum: 3 }
+const three_of_five = Setup { ..four_phones, collectors: 5, quorum: 3 }
 
 fn run_with_cuts(cuts: [Link]) -> RoundResult {
   var simulation = Simulation.new(four_phones, Faults { cuts: Set.of(cuts) }, Risks {}, 1)
@@ -108,14 +109,14 @@ test "a round outlives a short outage, but not one that spans the analyst's ques
   expect survived > 0 and abandoned > 0
 }
 
-// The shares that three collectors hold, with a row for each phone in each round. Every count is
+// The shares that the collectors hold, with a row for each phone in each round. Every count is
 // the same, so any pattern among the shares comes from the masks.
-fn held_shares(phones: Size, rounds: Size, seed: Int) -> List<List<Share>> {
-  var simulation = Simulation.new(Setup { ..four_phones, phones }, Faults {}, Risks {}, seed)
+fn held_shares(setup: Setup, rounds: Size, seed: Int) -> List<List<Share>> {
+  var simulation = Simulation.new(setup, Faults {}, Risks {}, seed)
   var rows = List<List<Share>>()
   for _ in 0..rounds {
-    _ = simulation.run_round(List.filled(phones, Minutes(30)))
-    for phone in 0..phones {
+    _ = simulation.run_round(List.filled(setup.phones, Minutes(30)))
+    for phone in 0..setup.phones {
       rows.push(simulation.nodes.collectors.map(each => each.held[phone]))
     }
   }
@@ -124,7 +125,8 @@ fn held_shares(phones: Size, rounds: Size, seed: Int) -> List<List<Share>> {
 }
 
 test "no two shares are the same distance apart as two others, across phones, rounds and seeds" {
-  held = (held_shares(4, 4, 1) + held_shares(4, 4, 2)).flat_map(row => copy row)
+  setup = each(four_phones, three_of_five)
+  held = (held_shares(setup, 4, 1) + held_shares(setup, 4, 2)).flat_map(row => copy row)
   var distances = Set<Int>()
   for at, share in held {
     for earlier in held[..at] { expect distances.add((share - earlier).abs()) }
@@ -132,15 +134,24 @@ test "no two shares are the same distance apart as two others, across phones, ro
 }
 
 test "what any two of three collectors hold is evenly spread, in its first and last digits" {
-  rows = held_shares(100, 20, 1)
-  for (a, b) in [(0, 1), (0, 2), (1, 2)] {
-    for unit in [1, modulus / 5] {
-      var cells = Map<(Int, Int), Int>()
-      for row in rows { cells.increment((row[a] / unit % 5, row[b] / unit % 5)) }
+  rows = held_shares(Setup { ..four_phones, phones: 100 }, 20, 1)
+  for (a, b) in [(0, 1), (0, 2), (1, 2)] { expect_evenly_spread(rows, a, b) }
+}
 
-      // A cell gets 80 on average, with a standard deviation of 9.
-      expect cells.size == 25 and cells.all((_, count) => 45 <= count <= 115)
-    }
+test "so is what any two of five collectors hold, if the quorum is three" {
+  rows = held_shares(Setup { ..three_of_five, phones: 100 }, 20, 1)
+  for b in 0..5 {
+    for a in 0..b { expect_evenly_spread(rows, a, b) }
+  }
+}
+
+fn expect_evenly_spread(rows: [List<Share>], a: Size, b: Size) {
+  for unit in [1, modulus / 5] {
+    var cells = Map<(Int, Int), Int>()
+    for row in rows { cells.increment((row[a] / unit % 5, row[b] / unit % 5)) }
+
+    // A cell gets 80 on average, with a standard deviation of 9.
+    expect cells.size == 25 and cells.all((_, count) => 45 <= count <= 115)
   }
 }
 
