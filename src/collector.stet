@@ -1,7 +1,9 @@
 // A collector's rules. It takes shares until it closes, and then swaps rosters with the other
 // collectors. Once it has every roster, it adds up the shares of the phones that are on them all.
+// With a quorum, it gives its roster to the analyst instead, who says which phones to add up.
+import ./polynomial
 import ./protocol { Message, Roster, Setup, Verdict, closing_tick, is_increasing }
-import ./shares { Share, modulus }
+import ./shares { Share }
 
 // One collector's part in one round.
 pub type Collector {
@@ -17,8 +19,9 @@ pub type Collector {
     every phone: Size { own.has(phone) == @held.has(phone) }
   }
   claim if @verdict is some(verdict) {
-    is_agreed(verdict.contributors, @rosters, @setup.phones)
-      and is_sum_of(verdict, @held)
+    is_increasing(verdict.contributors)
+      and (@setup.quorum is not none or is_agreed(verdict.contributors, @rosters, @setup.phones))
+      and is_sum_of(verdict, @held, @setup)
       and (verdict.sum is not none) == (verdict.contributors.size >= @setup.minimum)
   }
   claim every method {
@@ -43,10 +46,10 @@ pub spec fn is_on_all(phone: Size, rosters: [Roster?]) -> Bool {
   every roster in rosters { roster is some(listed) and listed.has(phone) }
 }
 
-pub spec fn is_sum_of(verdict: Verdict, held: Map<Size, Share>) -> Bool {
+pub spec fn is_sum_of(verdict: Verdict, held: Map<Size, Share>, setup: Setup) -> Bool {
   (every phone in verdict.contributors { held.has(phone) })
     and if verdict.sum is some(sum) {
-      sum == verdict.contributors.sum(phone => held.get(phone) else 0) % modulus
+      sum == verdict.contributors.sum(phone => held.get(phone) else 0) % setup.modulus()
     }
 }
 
@@ -71,6 +74,7 @@ pub fn Collector.wake(edit self, tick: Int) -> List<Message> {
   var outbox = List<Message>()
   if tick < closing_tick { return outbox }
   if @roster() is none { @file_roster(@id, Frozen.of(Set.of(@held.keys()))) }
+  if @setup.quorum is not none { return outbox }
   for peer, roster in @rosters {
     if roster is not none { continue }
     outbox.push(Message {
@@ -99,11 +103,21 @@ pub fn Collector.receive(edit self, message: Message) -> Message? {
   claim @is_open() == (old self).is_open()
 
   if message.round != @round { return none }
+  has_quorum = @setup.quorum is not none
   match (message.from, message.body) {
     (:phone(phone), :share(share)) if @roster() is none => {
       if not @held.has(phone) { @held[phone] = share }
       message.reply(:receipt)
     }
+    (:analyst, :roster_request) if has_quorum => message.reply(:roster(try @roster()))
+    (:analyst, :sum_request(contributors)) if has_quorum => {
+      if @verdict is none and @can_add_up(contributors) {
+        @verdict = verdict_for(contributors, @held, @setup)
+      }
+
+      message.reply(:verdict(try @verdict))
+    }
+    _ if has_quorum => none
     (:collector(_), :roster_request) => message.reply(:roster(try @roster()))
     (:collector(peer), :roster(roster)) if peer != @id and peer < @rosters.size => {
       if @rosters[peer] is none { @file_roster(peer, roster) }
@@ -114,21 +128,24 @@ pub fn Collector.receive(edit self, message: Message) -> Message? {
   }
 }
 
-// The last roster to be filed settles the verdict.
+// The list has to be of different phones on its roster, or one phone could pass for a whole group.
+fn Collector.can_add_up(self, contributors: [Size]) -> Bool {
+  own = @roster() else return false
+  for at, phone in contributors {
+    if not own.has(phone) or (at > 0 and contributors[at - 1] >= phone) { return false }
+  }
+
+  true
+}
+
+// Without a quorum, the last roster to be filed settles the verdict.
 fn Collector.file_roster(edit self, collector: Size, take roster: Roster) {
   proved require collector < @rosters.size and @rosters[collector] is none
   proved require collector != @id or every phone: Size { roster.has(phone) == @held.has(phone) }
 
   @rosters[collector] = roster
-  if @rosters.any(filed => filed is none) { return }
-  contributors = phones_on_all(@rosters, @setup.phones)
-  sum: Share? = if contributors.size >= @setup.minimum {
-    sum_for(contributors, @held)
-  } else {
-    none
-  }
-
-  @verdict = Verdict { contributors, sum }
+  if @setup.quorum is not none or @rosters.any(filed => filed is none) { return }
+  @verdict = verdict_for(phones_on_all(@rosters, @setup.phones), @held, @setup)
 }
 
 fn phones_on_all(rosters: [Roster?], phones: Size) -> List<Size> {
@@ -145,9 +162,13 @@ fn phones_on_all(rosters: [Roster?], phones: Size) -> List<Size> {
   found
 }
 
-fn sum_for(contributors: [Size], held: Map<Size, Share>) -> Share {
+fn verdict_for(take contributors: List<Size>, held: Map<Size, Share>, setup: Setup) -> Verdict {
   proved require every phone in contributors { held.has(phone) }
-  claim result == contributors.sum(phone => held.get(phone) else 0) % modulus
+  claim result.contributors == contributors and is_sum_of(result, held, setup)
+  claim (result.sum is not none) == (contributors.size >= setup.minimum)
 
-  shares.add_up(contributors.map(phone => held[phone]))
+  if contributors.size < setup.minimum { return Verdict { contributors, sum: none } }
+  parts = contributors.map(phone => held[phone])
+  sum = if setup.quorum is none { shares.add_up(parts) } else { polynomial.add_up(parts) }
+  Verdict { contributors, sum }
 }

@@ -1,8 +1,8 @@
 import ./protocol { Body, Node }
 
 // The first of three collectors in round 7, with shares of 10, 20, 30 and 40 from phones 0 to 3.
-fn collector_with_shares() -> Collector {
-  var collector = Collector.new(0, 7, Setup { phones: 5, collectors: 3, minimum: 2 })
+fn collector_with_shares(quorum: Size? = none) -> Collector {
+  var collector = Collector.new(0, 7, Setup { phones: 5, collectors: 3, minimum: 2, quorum })
   for phone in reverse 0..4 { _ = collector.hear(:phone(phone), :share(10 * (phone + 1))) }
   collector
 }
@@ -62,4 +62,42 @@ test "it ignores a share from another round" {
   var collector = collector_with_shares()
   expect collector.hear(:phone(4), :share(50), each(6, 8)) is none
   expect not collector.held.has(4)
+}
+
+test "with a quorum, it swaps no rosters, and answers the analyst once it has closed" {
+  var collector = collector_with_shares(quorum: 2)
+  expect collector.hear(:analyst, :roster_request) is none
+  expect collector.hear(:analyst, :sum_request([0, 1])) is none
+
+  expect collector.wake(40).is_empty()
+  for peer in 1..3 { collector.hear_roster(peer, [0, 1, 2]) }
+  expect collector.hear(:collector(1), :roster_request) is none
+  expect collector.hear(:analyst, :roster_request) == :roster(Frozen.of(Set.of([0, 1, 2, 3])))
+  expect collector.hear(:analyst, :sum_request([0, 3]))
+    == :verdict(Verdict { contributors: [0, 3], sum: 50 })
+}
+
+test "a second list from the analyst can't draw out a second sum" {
+  var collector = collector_with_shares(quorum: 2)
+  _ = collector.wake(40)
+  first = collector.hear(:analyst, :sum_request([0, 1, 2]))
+  expect first == :verdict(Verdict { contributors: [0, 1, 2], sum: 60 })
+  expect collector.hear(:analyst, :sum_request([0, 1])) == first
+}
+
+test "it gives no sum for a list that's short, repeats a phone or names one that it lacks" {
+  var collector = collector_with_shares(quorum: 2)
+  _ = collector.wake(40)
+  expect collector.hear(:analyst, :sum_request([1, 1])) is none
+  expect collector.hear(:analyst, :sum_request([1, 2, 1])) is none
+  expect collector.hear(:analyst, :sum_request([1, 4])) is none
+  expect collector.hear(:analyst, :sum_request([1]))
+    == :verdict(Verdict { contributors: [1], sum: none })
+}
+
+test "without a quorum, the analyst gets no roster, and can't choose the list" {
+  var collector = collector_with_shares()
+  _ = collector.wake(40)
+  expect collector.hear(:analyst, :roster_request) is none
+  expect collector.hear(:analyst, :sum_request([0, 1])) is none
 }

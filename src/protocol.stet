@@ -66,6 +66,7 @@ pub type Body =
   | roster_request
   | roster(Roster)
   | verdict_request
+  | sum_request(contributors: List<Size>)  // With a quorum, this is how a verdict is asked for.
   | verdict(Verdict)
 
 pub data Message { round: Size, from: Node, to: Node, body: Body }

@@ -47,6 +47,7 @@ fn describe(body: Body) -> Text {
     :roster_request => "who reached you?"
     :roster(roster) => "roster of {numbered("phone", roster.keys().sorted())}"
     :verdict_request => "what's your verdict?"
+    :sum_request(contributors) => "what's your sum for {numbered("phone", contributors)}?"
     :verdict(verdict) => {
       listed = numbered("phone", verdict.contributors)
       if verdict.sum is some(sum) { "sum {sum} for {listed}" } else { "too few, with {listed}" }

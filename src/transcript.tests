@@ -23,6 +23,7 @@ test remark_for {
 
 expect split_line(Phone.new(0, 1, 30, [5, 7]), 30) == "| phone 1 played 30 = 5 + 7 + 18"
 expect describe(:roster(Frozen.of(Set.of([3, 0])))) == "roster of phones 1, 4"
+expect describe(:sum_request([0, 2])) == "what's your sum for phones 1, 3?"
 expect describe(:verdict(Verdict { contributors: [0, 1, 2], sum: 9 })) == "sum 9 for phones 1-3"
 expect describe(:verdict(Verdict { contributors: [1], sum: none })) == "too few, with phone 2"
 

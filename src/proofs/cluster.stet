@@ -58,7 +58,7 @@ spec fn is_true(message: Message, phones: [Phone], collectors: [Collector]) -> B
     :roster(roster) => message.from is :collector(from) and is_roster_of(roster, collectors, from)
     :verdict(verdict) =>
       message.from is :collector(from) and is_verdict_of(verdict, collectors, from)
-    :receipt | :roster_request | :verdict_request => true
+    :receipt | :roster_request | :verdict_request | :sum_request(_) => true
   }
 }
 
