@@ -38,12 +38,8 @@ pub spec fn is_agreed(contributors: [Size], rosters: [Roster?], phones: Int) -> 
   is_increasing(contributors)
     and (every roster in rosters { roster is not none })
     and every phone: Size {
-      contributors.has(phone) == (phone < phones and is_on_all(phone, rosters))
+      contributors.has(phone) == (phone < phones and protocol.is_on_all(phone, rosters))
     }
-}
-
-pub spec fn is_on_all(phone: Size, rosters: [Roster?]) -> Bool {
-  every roster in rosters { roster is some(listed) and listed.has(phone) }
 }
 
 pub spec fn is_sum_of(verdict: Verdict, held: Map<Size, Share>, setup: Setup) -> Bool {
@@ -145,21 +141,7 @@ fn Collector.file_roster(edit self, collector: Size, take roster: Roster) {
 
   @rosters[collector] = roster
   if @setup.quorum is not none or @rosters.any(filed => filed is none) { return }
-  @verdict = verdict_for(phones_on_all(@rosters, @setup.phones), @held, @setup)
-}
-
-fn phones_on_all(rosters: [Roster?], phones: Size) -> List<Size> {
-  claim is_increasing(result)
-  claim every phone: Size {
-    result.has(phone) == (phone < phones and is_on_all(phone, rosters))
-  }
-
-  var found = List<Size>()
-  for phone in 0..phones {
-    if rosters.all(roster => roster is some(listed) and listed.has(phone)) { found.push(phone) }
-  }
-
-  found
+  @verdict = verdict_for(protocol.phones_on_all(@rosters, @setup.phones), @held, @setup)
 }
 
 fn verdict_for(take contributors: List<Size>, held: Map<Size, Share>, setup: Setup) -> Verdict {

@@ -31,8 +31,9 @@ pub data Setup {
   quorum: Size? = none,  // how many collectors' sums give the total, if that's fewer than all
 } where if quorum is some(needed) { collectors / 2 < needed < collectors <= max_collectors }
 
-// One fewer than the number of shares that give a count back.
-pub fn Setup.masks_per_phone(self) -> Size { (@quorum else @collectors) - 1 }
+pub fn Setup.sums_needed(self) -> Size { @quorum else @collectors }
+
+pub fn Setup.masks_per_phone(self) -> Size { @sums_needed() - 1 }
 
 // Where masks, shares and sums wrap around.
 pub fn Setup.modulus(self) -> Modulus {
@@ -86,4 +87,22 @@ pub spec fn is_increasing(phones: [Size]) -> Bool {
   every j in 0..phones.size {
     every i in 0..j { phones[i] < phones[j] }
   }
+}
+
+pub spec fn is_on_all(phone: Size, rosters: [Roster?]) -> Bool {
+  every roster in rosters { roster is some(listed) and listed.has(phone) }
+}
+
+pub fn phones_on_all(rosters: [Roster?], phones: Size) -> List<Size> {
+  claim is_increasing(result)
+  claim every phone: Size {
+    result.has(phone) == (phone < phones and is_on_all(phone, rosters))
+  }
+
+  var found = List<Size>()
+  for phone in 0..phones {
+    if rosters.all(roster => roster is some(listed) and listed.has(phone)) { found.push(phone) }
+  }
+
+  found
 }
