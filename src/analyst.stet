@@ -1,5 +1,10 @@
 // The analyst's rules: ask each collector for its verdict, and add up the sums if they all agree.
-import ./protocol { Message, Setup, Verdict, asking_tick }
+// With a quorum, it first gathers rosters and fixes a panel, and then asks just the panel.
+import ./panel { Panel }
+import ./polynomial
+import ./protocol {
+  Body, Message, Roster, Setup, Verdict, asking_tick, closing_tick, last_panel_tick,
+}
 import ./shares { modulus }
 
 // How a round ends. In every case but the first, it's abandoned.
@@ -7,33 +12,80 @@ pub type Outcome =
   | published(contributors: List<Size>, total: Int)
   | too_few(reached_all: List<Size>)
   | no_verdict(collectors: List<Size>)
+  | no_quorum(unheard: List<Size>)
   | lists_differ  // Only a collector that breaks its rules can cause this.
+
+// How far the analyst has got with a panel. Only `gathering` ever changes.
+pub type Stage =
+  | needs_everyone  // No quorum was set, so there's no panel.
+  | gathering
+  | fixed(Panel)
+  | gave_up
 
 // The analyst's part in one round.
 pub type Analyst {
   pub readonly round: Size,
   pub readonly setup: Setup,
+  pub readonly stage: Stage,
+  pub readonly rosters: List<Roster?>,    // by collector, if they came while it was gathering
   pub readonly verdicts: List<Verdict?>,  // by collector
 }
   claim @verdicts.size == @setup.collectors
   claim every method { @round == old @round and @setup == old @setup }
 
 pub fn Analyst.new(round: Size, setup: Setup) -> Analyst {
-  Analyst { round, setup, verdicts: List.filled(setup.collectors, none) }
+  Analyst {
+    round,
+    setup,
+    stage: if setup.quorum is none { :needs_everyone } else { :gathering },
+    rosters: List.filled(setup.collectors, none),
+    verdicts: List.filled(setup.collectors, none),
+  }
 }
 
-pub fn Analyst.wake(self, tick: Int) -> List<Message> {
+pub fn Analyst.panel(self) -> Panel? {
+  if @stage is :fixed(chosen) { chosen } else { none }
+}
+
+// Whether a phone that missed this collector is excluded.
+pub fn Analyst.relies_on(self, id: Size) -> Bool {
+  @stage is :needs_everyone or (@stage is :fixed(chosen) and chosen.collectors.has(id))
+}
+
+pub fn Analyst.wake(edit self, tick: Int) -> List<Message> {
   claim every message in result {
-    message.round == @round and message.from is :analyst and message.body is :verdict_request
+    message.round == @round and message.from is :analyst and @may_ask(message.body)
   }
 
-  if tick < asking_tick { return [] }
-  @unheard().map(id => Message {
-    round: @round,
-    from: :analyst,
-    to: :collector(id),
-    body: :verdict_request,
-  })
+  if @stage is :gathering and tick >= asking_tick {
+    if Panel.choose(@rosters, @setup, tick) is some(chosen) {
+      @stage = :fixed(chosen)
+    } else if tick >= last_panel_tick {
+      @stage = :gave_up
+    }
+  }
+
+  body = @request(tick) else return []
+  @unheard().map(id => Message { round: @round, from: :analyst, to: :collector(id), body })
+}
+
+pub spec fn Analyst.may_ask(self, body: Body) -> Bool {
+  match @stage {
+    :needs_everyone => body is :verdict_request
+    :gathering => body is :roster_request
+    :fixed(chosen) => body is :sum_request(listed) and listed == chosen.contributors
+    :gave_up => false
+  }
+}
+
+fn Analyst.request(self, tick: Int) -> Body? {
+  match @stage {
+    :needs_everyone if tick >= asking_tick => :verdict_request
+    :gathering if tick >= closing_tick => :roster_request
+    :fixed(chosen) if chosen.contributors.size >= @setup.minimum =>
+      :sum_request(chosen.contributors)
+    else => none
+  }
 }
 
 pub fn Analyst.receive(edit self, message: Message) {
@@ -50,10 +102,24 @@ pub fn Analyst.receive(edit self, message: Message) {
   if message.body is :verdict(verdict) and message.from is :collector(id) and id < @verdicts.size {
     if @verdicts[id] is none { @verdicts[id] = verdict }
   }
+
+  if message.body is :roster(roster) and message.from is :collector(id) and id < @rosters.size {
+    if @stage is :gathering and @rosters[id] is none { @rosters[id] = roster }
+  }
 }
 
 // How the round ends if nothing more arrives.
 pub fn Analyst.outcome(self) -> Outcome {
+  match @stage {
+    :needs_everyone => @outcome_from_everyone()
+    :fixed(chosen) => @outcome_from_panel(chosen)
+    :gathering | :gave_up => :no_quorum(@unheard())
+  }
+}
+
+fn Analyst.outcome_from_everyone(self) -> Outcome {
+  proved require @stage is :needs_everyone
+
   // A total takes a sum from every collector, all for one list that's long enough.
   claim if result is :published(contributors, total) {
     contributors.size >= @setup.minimum
@@ -83,16 +149,37 @@ pub fn Analyst.outcome(self) -> Outcome {
   :published(first.contributors, shares.add_up(sums))
 }
 
+fn Analyst.outcome_from_panel(self, chosen: Panel) -> Outcome {
+  if chosen.contributors.size < @setup.minimum { return :too_few(chosen.contributors) }
+  sums = @verdicts.map(verdict => verdict?.sum)
+  if sums.count(sum => sum is not none) < @setup.sums_needed() { return :no_verdict(@unheard()) }
+  if @verdicts.any(
+    heard => heard is some(verdict) and verdict.contributors != chosen.contributors
+  ) {
+    return :lists_differ
+  }
+
+  :published(chosen.contributors, polynomial.recover(sums))
+}
+
 pub spec fn is_sum_for(heard: Verdict?, contributors: [Size]) -> Bool {
   heard is some(verdict) and verdict.contributors == contributors and verdict.sum is not none
 }
 
-// The collectors whose verdicts haven't arrived.
+// The collectors that owe it an answer.
 fn Analyst.unheard(self) -> List<Size> {
   var collectors = List<Size>()
-  for id, verdict in @verdicts {
-    if verdict is none { collectors.push(id) }
+  for id in 0..@setup.collectors {
+    if @is_owed_by(id) { collectors.push(id) }
   }
 
   collectors
+}
+
+fn Analyst.is_owed_by(self, id: Size) -> Bool {
+  match @stage {
+    :needs_everyone => @verdicts[id] is none
+    :gathering | :gave_up => @rosters[id] is none
+    :fixed(chosen) => chosen.collectors.has(id) and @verdicts[id] is none
+  }
 }

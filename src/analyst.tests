@@ -47,3 +47,64 @@ test "it doesn't add up sums for different lists" {
   analyst.hear(1, [0, 2, 3], 100)
   expect analyst.outcome() == :lists_differ
 }
+
+fn analyst_for_two_of_three() -> Analyst {
+  Analyst.new(7, Setup { phones: 5, collectors: 3, minimum: 3, quorum: 2 })
+}
+
+fn Analyst.hear_roster(edit self, collector: Size, phones: [Size], round: Size = 7) {
+  roster = Frozen.of(Set.of(phones))
+  @receive(Message { round, from: :collector(collector), to: :analyst, body: :roster(roster) })
+}
+
+fn Analyst.expect_requests(edit self, tick: Int, body: Body, collectors: [Size]) {
+  expect @wake(tick)
+    == collectors.map(id => Message { round: 7, from: :analyst, to: :collector(id), body })
+}
+
+test "with a quorum, it asks for rosters, then for the panel's sums, and any two give the total" {
+  var analyst = analyst_for_two_of_three()
+  expect analyst.wake(39).is_empty()
+  analyst.expect_requests(40, :roster_request, [0, 1, 2])
+  for id in 0..2 { analyst.hear_roster(id, [0, 1, 2, 4]) }
+  analyst.expect_requests(55, :roster_request, [2])
+  analyst.hear_roster(2, [0, 2, 3, 4])
+  analyst.expect_requests(60, :sum_request([0, 2, 4]), [0, 1, 2])
+
+  (first, second, silent) = each((0, 1, 2), (0, 2, 1), (2, 1, 0))
+  analyst.hear(first, [0, 2, 4], 100 + 10 * first)
+  expect analyst.outcome() is :no_verdict([_, _])
+  analyst.hear(second, [0, 2, 4], 100 + 10 * second)
+  analyst.expect_requests(65, :sum_request([0, 2, 4]), [silent])
+  expect analyst.outcome() == :published([0, 2, 4], 90)
+
+  analyst.hear(silent, [0, 1, 2], 5)
+  expect analyst.outcome() == :lists_differ
+}
+
+test "a late roster changes neither the panel nor its list" {
+  var analyst = analyst_for_two_of_three()
+  analyst.hear_roster(0, [0, 1, 2, 3])
+  analyst.hear_roster(1, [0, 1, 2], round: 6)
+  analyst.expect_requests(90, :roster_request, [1, 2])
+  analyst.hear_roster(2, [0, 1, 2, 3])
+  analyst.expect_requests(95, :sum_request([0, 1, 2, 3]), [0, 2])
+  analyst.hear_roster(1, [0, 1, 2])
+  analyst.expect_requests(99, :sum_request([0, 1, 2, 3]), [0, 2])
+  expect analyst.outcome() == :no_verdict([0, 2])
+}
+
+test "a roster that comes after tick 95 counts as unheard" {
+  var analyst = analyst_for_two_of_three()
+  analyst.hear_roster(0, [0, 1, 2])
+  expect analyst.wake(95).is_empty()
+  analyst.hear_roster(1, [0, 1, 2])
+  expect analyst.outcome() == :no_quorum([1, 2])
+}
+
+test "it asks for no sums if too few phones reached the whole panel" {
+  var analyst = analyst_for_two_of_three()
+  for id in 0..2 { analyst.hear_roster(id, [id, 3, 4]) }
+  expect analyst.wake(60).is_empty()
+  expect analyst.outcome() == :too_few([3, 4])
+}

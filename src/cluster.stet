@@ -15,7 +15,7 @@ pub type Cluster {
   pub readonly round: Size = 0,
   pub readonly phones: List<Phone> = [],
   pub readonly collectors: List<Collector>,
-  analyst: Analyst,
+  pub readonly analyst: Analyst,
   pub readonly dealer: Dealer,
   pub readonly minutes: ProofOnly<List<Minutes>> = proof_only([]),  // what each phone really played
   pub readonly sent: ProofOnly<List<Message>> = proof_only([]),     // every message of every round
@@ -30,8 +30,9 @@ pub type Cluster {
   claim every a in @sent {
     every b in @sent { is_consistent(a, b) }
   }
-  // A share only ever goes from a phone to a collector, and the analyst only gets verdicts.
-  claim every message in @sent { is_discreet(message) }
+  // A share only ever goes from a phone to a collector, and the analyst only gets verdicts, or with
+  // a quorum rosters too.
+  claim every message in @sent { is_discreet(message, @setup) }
   // Nothing leaves the record that those three claims are about.
   claim every method {
     (old @sent).size <= @sent.size and identical(@sent[..(old @sent).size], old @sent)
@@ -60,9 +61,11 @@ spec fn is_consistent(a: Message, b: Message) -> Bool {
   }
 }
 
-spec fn is_discreet(message: Message) -> Bool {
+spec fn is_discreet(message: Message, setup: Setup) -> Bool {
   (if message.body is :share(_) { message.from is :phone(_) and message.to is :collector(_) })
-    and if message.to is :analyst { message.body is :verdict(_) }
+    and if message.to is :analyst {
+      message.body is :verdict(_) or (setup.quorum is not none and message.body is :roster(_))
+    }
 }
 
 // A phone's masks are the draws that are set aside for it in its round. Without a quorum, they're
@@ -211,16 +214,21 @@ pub spec fn Cluster.explains(self, outcome: Outcome) -> Bool {
     :published(contributors, _) => @reached_all(contributors)
     :too_few(reached) => @reached_all(reached) and reached.size < @setup.minimum
     :no_verdict(silent) => not silent.is_empty() and every id: Size {
-      silent.has(id) == (id < @setup.collectors and @analyst.verdicts[id] is none)
+      silent.has(id)
+        == (id < @setup.collectors and @analyst.relies_on(id) and @analyst.verdicts[id] is none)
+    }
+    :no_quorum(unheard) => every id: Size {
+      unheard.has(id) == (id < @setup.collectors and @analyst.rosters[id] is none)
     }
     :lists_differ => false
   }
 }
 
-// These are just the phones from which every collector holds a share.
+// These are just the phones from which every collector, or the whole panel, holds a share.
 pub spec fn Cluster.reached_all(self, listed: [Size]) -> Bool {
   is_increasing(listed) and every phone: Size {
-    listed.has(phone) == every each in @collectors { each.held.has(phone) }
+    listed.has(phone)
+      == every each in @collectors { not @analyst.relies_on(each.id) or each.held.has(phone) }
   }
 }
 

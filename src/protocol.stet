@@ -82,6 +82,10 @@ pub const closing_tick = 40  // Phones give up, and collectors close and ask for
 pub const asking_tick = 60   // The analyst starts to ask for verdicts.
 pub const round_ticks = 100  // The analyst publishes a total, or abandons the round.
 
+// With a quorum, it's the analyst that asks for rosters from the closing tick. It tries to fix a
+// panel from the asking tick until this one.
+pub const last_panel_tick = round_ticks - retry_ticks
+
 // A list of phones in this order names none twice.
 pub spec fn is_increasing(phones: [Size]) -> Bool {
   every j in 0..phones.size {

@@ -9,6 +9,10 @@ pub fn round_lines(ended: RoundResult, setup: Setup) -> List<Text> {
     lines.push("  contributors: {numbered("phone", contributors)}")
   }
 
+  if ended.panel is some(panel) {
+    lines.push("  panel: {numbered("collector", panel.collectors)}")
+  }
+
   lines.append(ended.excluded.map(exclusion_line))
   if not ended.dropouts.is_empty() {
     lines.push("  dropped out: {numbered("phone", ended.dropouts)}")
@@ -27,12 +31,15 @@ pub fn summary(published: Int, rounds: Int) -> Text {
 }
 
 fn headline(outcome: Outcome, setup: Setup) -> Text {
+  needed = if setup.quorum is none { "every collector" } else { "the whole panel" }
   match outcome {
     :published(contributors, total) =>
       "{total.with_noun("minute", "minutes")} from {out_of_all(contributors, setup)}"
     :too_few(reached) => "abandoned, below the minimum of {setup.minimum.with_commas()}: "
-      + "{out_of_all(reached, setup)} reached every collector"
+      + "{out_of_all(reached, setup)} reached {needed}"
     :no_verdict(silent) => "abandoned, no verdict from {numbered("collector", silent)}"
+    :no_quorum(unheard) =>
+      "abandoned, no quorum: no roster in time from {numbered("collector", unheard)}"
     :lists_differ => "abandoned, the collectors' lists differ"
   }
 }

@@ -4,6 +4,7 @@ import ./analyst { Outcome }
 import ./cluster { Cluster, has_received, is_exact }
 import ./downtime { Downtime, Outage, Risks }
 import ./network { Faults, Loss, Network }
+import ./panel { Panel }
 import ./protocol { Message, Node, Setup, retry_ticks, round_ticks }
 import ./shares { Minutes }
 
@@ -12,7 +13,7 @@ pub type Stream = minutes | masks | network | downtime
 
 pub fn Stream.rng(self, seed: Int) -> Rng { random.stream(seed, Int(self)) }
 
-// A phone whose share some collectors don't hold.
+// A phone whose share some collectors don't hold. With a quorum, only the panel's are named.
 pub data Exclusion { phone: Size, missed: List<Size> }
 
 // What became of a message. A share is too late if its collector has closed.
@@ -25,6 +26,7 @@ pub data RoundResult {
   round: Size,
   outcome: Outcome,
   excluded: List<Exclusion>,
+  panel: Panel? = none,
   dropouts: List<Size> = [],
   outages: Map<Size, Outage> = Map(),  // by collector
   events: List<Event> = [],            // only if the round was traced
@@ -90,6 +92,7 @@ pub fn Simulation.run_round(edit self, minutes: [Minutes], is_traced: Bool = fal
     round: @nodes.round,
     outcome: @nodes.outcome(),
     excluded: @exclusions(),
+    panel: @nodes.analyst.panel(),
     dropouts: @downtime.dropouts(),
     outages: @downtime.outages,
     events: @events.take() else [],
@@ -136,14 +139,18 @@ fn Simulation.record(edit self, tick: Int, message: Message, fate: Fate) {
 spec fn are_exclusions(excluded: [Exclusion], nodes: Cluster) -> Bool {
   (every exclusion in excluded { names_missed(exclusion, nodes) }) and every phone: Size {
     (any exclusion in excluded { exclusion.phone == phone })
-      == (phone < nodes.setup.phones and any each in nodes.collectors { not each.held.has(phone) })
+      == (phone < nodes.setup.phones and any each in nodes.collectors {
+        nodes.analyst.relies_on(each.id) and not each.held.has(phone)
+      })
   }
 }
 
 spec fn names_missed(exclusion: Exclusion, nodes: Cluster) -> Bool {
   every id: Size {
     exclusion.missed.has(id)
-      == (nodes.collectors.get(id) is some(each) and not each.held.has(exclusion.phone))
+      == (nodes.collectors.get(id) is some(each)
+        and nodes.analyst.relies_on(id)
+        and not each.held.has(exclusion.phone))
   }
 }
 
@@ -153,7 +160,13 @@ fn Simulation.exclusions(self) -> List<Exclusion> {
 
   var excluded = List<Exclusion>()
   for phone in 0..@nodes.setup.phones {
-    missed = @nodes.collectors.filter_map(each => if each.held.has(phone) { none } else { each.id })
+    missed = @nodes.collectors.filter_map(
+      each => if each.held.has(phone) or not @nodes.analyst.relies_on(each.id) {
+        none
+      } else {
+        each.id
+      }
+    )
     if not missed.is_empty() { excluded.push(Exclusion { phone, missed }) }
   }
 

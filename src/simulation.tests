@@ -275,3 +275,24 @@ test "messages arrive up to a round's last tick, and are lost just if their coll
 
   expect ticks == Set.of(List.filled_by(100, tick => tick))
 }
+
+test "whichever collectors are lost, early or late, a round gets through just if a quorum is left" {
+  collectors = each(3..=7)
+  lost_at = each(0, 50)
+  for quorum in collectors / 2 + 1..collectors {
+    for group in 0..1 << collectors {  // a bit for each collector
+      lost = List.filled_by(collectors, id => Size(id)).filter(id => ((group >> id) & 1) == 1)
+      risks = Risks { staged: Map.of(lost, id => (id, Outage { from: lost_at, until: 100 })) }
+      setup = Setup { ..four_phones, collectors, quorum }
+      var simulation = Simulation.new(setup, Faults {}, risks, group)
+      expect simulation.run_round([30, 45, 0, 120]).outcome
+        == if collectors - lost.size >= quorum {
+          Outcome.published([0, 1, 2, 3], 195)
+        } else if lost_at == 0 {
+          Outcome.no_quorum(lost)
+        } else {
+          Outcome.no_verdict(lost)
+        }
+    }
+  }
+}
