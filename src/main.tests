@@ -249,3 +249,138 @@ test "bad staged outages are refused" with scenarios {
     expect_refusal("--down c2:1-2 --down c1:1-2 --down c2:5-6", "--down: collector 2 can only")
   })
 }
+
+test "a quorum gets every round through without a collector that's never up" with scenarios {
+  with_tool(() => {
+    arguments = "--counts 30,45,0,120 --counts 5,6,7,8 --quorum 2 --down c3:0-100 --cut p2:c1"
+    expect run_command(arguments) == CommandResult {
+      stdout: """
+        Round 1: 150 minutes from 3 of 4 phones
+          contributors: phones 1, 3, 4
+          panel: collectors 1, 2
+          excluded: phone 2 didn't reach collector 1
+          outage: collector 3, from tick 0 to 100
+        Round 2: 20 minutes from 3 of 4 phones
+          contributors: phones 1, 3, 4
+          panel: collectors 1, 2
+          excluded: phone 2 didn't reach collector 1
+          outage: collector 3, from tick 0 to 100
+        2 rounds: 2 published, 0 abandoned
+
+        """,
+    }
+  })
+}
+
+test "a collector that's lost after giving its roster stays on the panel" with scenarios {
+  with_tool(() => {
+    arguments = "--counts 30,45,7,120 --quorum 2 --down c1:50-100 --cut p2:c1 --cut c2:c3"
+    expect run_command(arguments) == CommandResult {
+      stdout: """
+        Round 1: 157 minutes from 3 of 4 phones
+          contributors: phones 1, 3, 4
+          panel: collectors 1-3
+          excluded: phone 2 didn't reach collector 1
+          outage: collector 1, from tick 50 to 100
+        1 round: 1 published, 0 abandoned
+
+        """,
+    }
+  })
+}
+
+test "the panel leaves out the shortest rosters until there are enough phones" with scenarios {
+  with_tool(() => {
+    arguments =
+      "--counts 30,999999999,7,120 --collectors 5 --quorum 3 --down c2:0-50 --cut p1:c4 --cut p2:c5"
+    expect run_command(arguments) == CommandResult {
+      stdout: """
+        Round 1: 1,000,000,126 minutes from 3 of 4 phones
+          contributors: phones 2-4
+          panel: collectors 1, 3, 4
+          excluded: phone 1 didn't reach collector 4
+          outage: collector 2, from tick 0 to 50
+        1 round: 1 published, 0 abandoned
+
+        """,
+    }
+  })
+}
+
+test "a round is abandoned if too few phones reached a panel of just the quorum" with scenarios {
+  with_tool(() => {
+    arguments = "--counts 30,45,7 --quorum 2 --cut p1:c1 --cut p2:c2"
+    expect run_command(arguments) == CommandResult {
+      stdout: """
+        Round 1: abandoned, below the minimum of 3: 2 of 3 phones reached the whole panel
+          panel: collectors 1, 3
+          excluded: phone 1 didn't reach collector 1
+        1 round: 0 published, 1 abandoned
+
+        """,
+    }
+  })
+}
+
+test "a round with no quorum names those unheard at tick 95, and no exclusions" with scenarios {
+  with_tool(() => {
+    arguments = "--counts 30,45,7 --quorum 2 --down c2:30-91 --cut c3:analyst --cut p1:c1"
+    expect run_command(arguments) == CommandResult {
+      stdout: """
+        Round 1: abandoned, no quorum: no roster in time from collectors 2, 3
+          outage: collector 2, from tick 30 to 91
+        1 round: 0 published, 1 abandoned
+
+        """,
+    }
+  })
+}
+
+test "a round with too few sums names the panel's silent collectors" with scenarios {
+  with_tool(() => {
+    arguments = "--counts 30,45,7 --quorum 2 --down c3:61-100 --down c2:42-97"
+    expect run_command(arguments) == CommandResult {
+      stdout: """
+        Round 1: abandoned, no verdict from collectors 2, 3
+          panel: collectors 1-3
+          outage: collector 2, from tick 42 to 97
+          outage: collector 3, from tick 61 to 100
+        1 round: 0 published, 1 abandoned
+
+        """,
+    }
+  })
+}
+
+test "a quorum of all the collectors needs every verdict" with scenarios {
+  with_tool(() => {
+    arguments = "--counts 30,45,7 --quorum 3 --down c2:50-100"
+    expect run_command(arguments) == CommandResult {
+      stdout: """
+        Round 1: abandoned, no verdict from collector 2
+          outage: collector 2, from tick 50 to 100
+        1 round: 0 published, 1 abandoned
+
+        """,
+    }
+  })
+}
+
+test "a quorum of all the collectors changes nothing, even with more than 7" with scenarios {
+  with_tool(() => {
+    faults = "--rounds 2 --loss 30 --duplicates 20 --delay 9 --dropouts 20 --outages 30 --trace"
+    for collectors in [2, 3, 8] {
+      expect run_command("--collectors {collectors} --quorum {collectors} {faults}")
+        == run_command("--collectors {collectors} {faults}")
+    }
+  })
+}
+
+test "bad quorums are refused" with scenarios {
+  with_tool(() => {
+    expect_refusal("--collectors 4 --quorum 2", "--quorum must be more than half of the 4")
+    expect_refusal("--quorum 4", "of the 3 collectors, and at most all")
+    expect_refusal("--collectors 8 --quorum 7", "--quorum can only be fewer than all if there")
+    expect_refusal("--quorum most", "--quorum")
+  })
+}

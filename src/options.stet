@@ -3,6 +3,7 @@ import cli
 import random { Rng }
 import ./downtime { Outage, Risks }
 import ./network { Delay, Faults, Link, Percent }
+import ./polynomial { max_collectors }
 import ./protocol { CollectorCount, GroupSize, Node, PhoneCount, Setup, round_ticks }
 import ./shares { Minutes, max_phones }
 
@@ -18,6 +19,7 @@ pub data Options {
   rounds: RoundCount?,  // how many rounds to run, or else 5
   counts: List<Counts>,  // one round's minutes for each phone, in place of invented ones
   collectors: CollectorCount = 3,  // how many collectors share each count
+  quorum: Int?,  // how many collectors' sums give the total: more than half, or else all
   minimum: GroupSize = 3,  // the fewest phones that a total may cover
   seed: Int = 1,  // the same seed repeats the same run
   loss: Percent = 0,  // the chance that a message is lost
@@ -36,6 +38,7 @@ pub data Options {
 
 pub Options is cli.Cli {
   counts as "--counts N,N,...",
+  quorum as "--quorum K",
   loss as "--loss PERCENT",
   duplicates as "--duplicates PERCENT",
   delay as "--delay TICKS",
@@ -47,7 +50,8 @@ pub Options is cli.Cli {
 
 pub fn Options.setup(self) -> Setup {
   phones = @counts.first()?.minutes.size else @phones else default_phones
-  Setup { phones, collectors: @collectors, minimum: @minimum }
+  quorum: Size? = if @quorum is some(needed) and needed != @collectors { needed } else { none }
+  Setup { phones, collectors: @collectors, minimum: @minimum, quorum }
 }
 
 pub fn Options.round_count(self) -> Int {
@@ -78,6 +82,7 @@ pub fn Options.risks(self) -> Risks {
 pub spec fn Options.asks_for_setup(self, setup: Setup) -> Bool {
   setup.minimum == @minimum
     and setup.collectors == @collectors
+    and setup.sums_needed() == (@quorum else @collectors)
     and (@phones is none or setup.phones == @phones)
 }
 
@@ -91,8 +96,24 @@ pub spec fn Options.asks_for_faults(self, faults: Faults, risks: Risks) -> Bool 
     and risks.staged == Map.of_pairs(@downs.map(down => (down.collector, down.outage)))
 }
 
-// Says what's wrong, if the options don't fit together.
-pub fn Options.problem(self) -> LogLine? { @cut_problem() else @down_problem() }
+// Says what's wrong, if the options don't fit together. The quorum is first, since the other checks
+// need a setup.
+pub fn Options.problem(self) -> LogLine? {
+  @quorum_problem() else @cut_problem() else @down_problem()
+}
+
+fn Options.quorum_problem(self) -> LogLine? {
+  needed = try @quorum
+  if not (@collectors / 2 < needed <= @collectors) {
+    return "--quorum must be more than half of the {@collectors} collectors, and at most all"
+  }
+
+  if needed < @collectors and @collectors > max_collectors {
+    return "--quorum can only be fewer than all if there are at most {max_collectors} collectors"
+  }
+
+  none
+}
 
 // A cut that would do nothing is surely a slip, so this says what's wrong with the first such one.
 fn Options.cut_problem(self) -> LogLine? {

@@ -45,3 +45,14 @@ test "a staged outage is read as it was written, just if its ticks are in order 
     }
   }
 }
+
+test "these are the only quorums for up to nine collectors" {
+  allowed: List<List<Int>> = [[2], [2, 3], [3, 4], [3, 4, 5], [4, 5, 6], [4, 5, 6, 7], [8], [9]]
+  for collectors in 2..=9 {
+    for quorum in -1..=10 {
+      chosen = parsed("--collectors {collectors} --quorum {quorum} --cut p1:c1 --down c1:0-1")
+      expect (chosen.problem() is none) == allowed[collectors - 2].has(quorum)
+      if chosen.problem() is none { expect chosen.setup().sums_needed() == quorum }
+    }
+  }
+}
