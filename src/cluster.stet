@@ -162,11 +162,14 @@ pub fn Cluster.deliver(edit self, message: Message) -> Message? {
   none
 }
 
-// Whether this is a share for a collector that has closed.
+// Whether this is a share for a collector that has closed, or a roster that's too late for the
+// panel.
 pub fn Cluster.is_too_late(self, message: Message) -> Bool {
-  message.body is :share(_)
-    and message.to is :collector(id)
-    and @collectors[id].roster() is not none
+  match (message.to, message.body) {
+    (:collector(id), :share(_)) => @collectors[id].roster() is not none
+    (:analyst, :roster(_)) => @analyst.stage is not :gathering
+    else => false
+  }
 }
 
 pub spec fn has_received(now: Collector, was: Collector, message: Message) -> Bool {

@@ -44,7 +44,9 @@ fn run(chosen: Options) {
     ended = world.run_round(minutes, chosen.trace)
     if ended.outcome is :published(_, _) { published += 1 }
     if chosen.trace {
-      for line in transcript.round_lines(ended, minutes, world.nodes.phones) { Console.print(line) }
+      for line in transcript.round_lines(ended, minutes, world.nodes.phones, setup) {
+        Console.print(line)
+      }
     }
 
     for line in report.round_lines(ended, setup) { Console.print(line) }

@@ -16,7 +16,8 @@ pub fn Stream.rng(self, seed: Int) -> Rng { random.stream(seed, Int(self)) }
 // A phone whose share some collectors don't hold. With a quorum, only the panel's are named.
 pub data Exclusion { phone: Size, missed: List<Size> }
 
-// What became of a message. A share is too late if its collector has closed.
+// What became of a message. A share is too late if its collector has closed, and a roster if the
+// analyst has stopped gathering them.
 pub type Fate = delivered | too_late | lost(Loss)
 
 // A message arrived or was lost at this tick.

@@ -1,12 +1,20 @@
 // Shows a round from above, with the secrets that no one node sees. Each line begins with a bar.
 import ./network { Loss }
+import ./panel { Panel }
 import ./phone { Phone }
-import ./protocol { Body, Node }
+import ./polynomial { prime }
+import ./protocol { Body, Message, Node, Setup, round_ticks }
 import ./report { numbered }
-import ./shares { Minutes }
+import ./shares { Minutes, Share }
 import ./simulation { Event, RoundResult }
 
-pub fn round_lines(ended: RoundResult, minutes: [Minutes], phones: [Phone]) -> List<Text> {
+pub fn round_lines(
+  ended: RoundResult,
+  minutes: [Minutes],
+  phones: [Phone],
+  setup: Setup,
+) -> List<Text> {
+  if setup.quorum is not none { return quorum_lines(ended, minutes, phones, setup) }
   ["| Round {ended.round} begins. Sums keep only their last 18 digits."]
     + phones.map(each => split_line(each, minutes[each.id]))
     + ended.events.map(event => event_line(event, ended.round))
@@ -17,6 +25,74 @@ fn split_line(sender: Phone, minutes: Minutes) -> Text {
   "| phone {sender.id + 1} played {minutes} = {parts}"
 }
 
+fn quorum_lines(
+  ended: RoundResult,
+  minutes: [Minutes],
+  phones: [Phone],
+  setup: Setup,
+) -> List<Text> {
+  var steps = ended.events.map(event => event_line(event, ended.round))
+  if ended.panel is some(chosen) {
+    steps.insert(events_before(chosen, ended), panel_line(chosen))
+  }
+
+  if ended.outcome is :published(_, total) {
+    steps.push(total_line(sums_heard(ended, setup), total))
+  }
+
+  ["| Round {ended.round} begins. Shares and sums wrap around at {prime}."]
+    + phones.map(each => polynomial_line(each, minutes[each.id]))
+    + steps
+}
+
+fn polynomial_line(sender: Phone, minutes: Minutes) -> Text {
+  var formula = "{minutes}"
+  for at, mask in sender.coefficients {
+    formula += if at == 0 { " + {mask} x" } else { " + {mask} x^{at + 1}" }
+  }
+
+  parts = sender.shares.map(share => "{share}").join(", ")
+  "| phone {sender.id + 1} played {minutes}, and collector x gets {formula}: {parts}"
+}
+
+// The panel is fixed after its tick's arrivals, and before any request for a sum can be lost.
+fn events_before(chosen: Panel, ended: RoundResult) -> Size {
+  first_after = ended.events.find_where(event => {
+    is_request = event.message.round == ended.round and event.message.body is :sum_request(_)
+    is_request or event.tick > chosen.fixed_at
+  })
+
+  first_after else ended.events.size
+}
+
+fn panel_line(chosen: Panel) -> Text {
+  "| tick {chosen.fixed_at}  analyst fixes the panel: {numbered("collector", chosen.collectors)}, "
+    + "with {numbered("phone", chosen.contributors)} on every roster"
+}
+
+// By collector.
+fn sums_heard(ended: RoundResult, setup: Setup) -> List<Share?> {
+  var sums: List<Share?> = List.filled(setup.collectors, none)
+  for event in ended.events {
+    Message { round, from, body, .. } = event.message
+    if round != ended.round or event.fate is not :delivered { continue }
+    if from is :collector(id) and body is :verdict(verdict) { sums[id] = verdict.sum }
+  }
+
+  sums
+}
+
+fn total_line(sums: [Share?], total: Int) -> Text {
+  weights = polynomial.simplest_weights(sums)
+  var terms = List<Text>()
+  for id, sum in sums {
+    if sum is some(value) { terms.push("{weights[id]} * {value}") }
+  }
+
+  weighted = terms.join(" + ").replace("+ -", "- ")
+  "| tick {round_ticks}  analyst weighs the sums: {weighted} = {weights.sum()} * {total}"
+}
+
 fn event_line(event: Event, round: Size) -> Text {
   Event { tick, message, fate } = event
   is_old = message.round != round
@@ -25,6 +101,7 @@ fn event_line(event: Event, round: Size) -> Text {
     :lost(loss) if is_old => " ({describe_loss(loss, message.to)}, and {origin})"
     :lost(loss) => " ({describe_loss(loss, message.to)})"
     _ if is_old => " (ignored: {origin})"
+    :too_late if message.to is :analyst => " (ignored: it's too late)"
     :too_late => " (ignored: {message.to} has closed)"
     :delivered => ""
   }

@@ -1,6 +1,6 @@
 import ./downtime { Risks }
 import ./network { Faults }
-import ./protocol { Message, Setup, Verdict }
+import ./protocol { Verdict }
 import ./simulation { Fate, Simulation }
 
 // What follows a share's line in round 3.
@@ -8,7 +8,8 @@ fn remark_for(round: Size, fate: Fate) -> Text? {
   message = Message { round, from: :phone(0), to: :collector(1), body: :share(42) }
   events = [Event { tick: 5, message, fate }]
   ended = RoundResult { round: 3, outcome: :too_few([]), excluded: [], events }
-  round_lines(ended, [], [])[1].strip_prefix("| tick  5  phone 1 -> collector 2: share 42")
+  setup = Setup { phones: 1, collectors: 2, minimum: 2 }
+  round_lines(ended, [], [], setup)[1].strip_prefix("| tick  5  phone 1 -> collector 2: share 42")
 }
 
 test remark_for {
@@ -22,6 +23,13 @@ test remark_for {
 }
 
 expect split_line(Phone.new(0, 1, 30, [5, 7]), 30) == "| phone 1 played 30 = 5 + 7 + 18"
+
+expect polynomial_line(Phone.for_quorum(0, 1, 30, [5, 7], 4), 30)
+  == "| phone 1 played 30, and collector x gets 30 + 5 x + 7 x^2: 42, 68, 108, 162"
+
+expect total_line([100, none, 120], 90)
+  == "| tick 100  analyst weighs the sums: 3 * 100 - 1 * 120 = 2 * 90"
+
 expect describe(:roster(Frozen.of(Set.of([3, 0])))) == "roster of phones 1, 4"
 expect describe(:sum_request([0, 2])) == "what's your sum for phones 1, 3?"
 expect describe(:verdict(Verdict { contributors: [0, 1, 2], sum: 9 })) == "sum 9 for phones 1-3"
@@ -35,7 +43,7 @@ fn each_slow_round(seed: Int, check: fn(RoundResult, [Text])) {
   var world = Simulation.new(setup, faults, Risks { dropouts: 20, outages: 50 }, seed)
   for _ in 0..3 {
     ended = world.run_round(minutes, is_traced: true)
-    check(ended, round_lines(ended, minutes, world.nodes.phones))
+    check(ended, round_lines(ended, minutes, world.nodes.phones, setup))
   }
 }
 
@@ -62,4 +70,48 @@ test "whatever became of a message, its round is named just if that's an earlier
     line = event_line(Event { ..event, message }, shown_in)
     expect line.contains("from round {sent_in}") == (sent_in < shown_in)
   }
+}
+
+// Works out one side of a printed equation, such as "3 * 100 - 1 * 120", as a student would.
+fn worked_out(side: Str) -> i128 {
+  var total: i128 = 0
+  for term in side.replace(" - ", " + -").split_text(" + ") {
+    [a, b] = term.words().filter_map(word => word.to_int()) else panic("it should be a product")
+    total += i128(a) * b
+  }
+
+  total.floor_mod(999_999_999_999_999_989)
+}
+
+test "with a quorum, the panel is shown in its place, and the sums are shown to give the total" {
+  minutes: List<Minutes> = [30, 45, 0, 120]
+  setup = Setup { phones: 4, collectors: 5, minimum: 2, quorum: 3 }
+  faults = Faults { loss: 30, duplicates: 20, max_delay: 16 }
+  var world = Simulation.new(setup, faults, Risks { outages: 30 }, 1), published = 0, late = 0
+  for _ in 0..100 {
+    ended = world.run_round(minutes, is_traced: true)
+    lines = round_lines(ended, minutes, world.nodes.phones, setup)
+    place = lines.find_where(line => line.contains("analyst fixes the panel"))
+    expect (place is none) == (ended.panel is none)
+    fixed = place else continue
+    expect lines[5..]
+      .map(line => line.words().get(2)?.to_int() else panic("it has a tick"))
+      .is_sorted()
+    for at, line in lines {
+      if line.contains("from round") { continue }
+      if line.contains("what's your sum") { expect at > fixed }
+      if line.contains("roster of") and not line.contains("(lost") {
+        expect line.ends_with("(ignored: it's too late)") == (at > fixed)
+        if at > fixed { late += 1 }
+      }
+    }
+
+    :published(_, total) = ended.outcome else continue
+    (_, some(equation)) = lines[lines.size - 1].cut_text("sums: ") else panic("it's the last line")
+    (left, some(right)) = equation.cut_text(" = ") else panic("it has two sides")
+    expect worked_out(left) == worked_out(right) and right.ends_with(" * {total}")
+    published += 1
+  }
+
+  expect published >= 10 and late >= 10
 }
