@@ -35,10 +35,16 @@ test "whichever shares arrive, the total is for just the phones that reached bot
 }
 
 test "the rules hold when clocks disagree, and messages are replayed in any order" {
+  has_quorum = each(false, true)
   var published = 0, abandoned = 0
   for seed in 0..40 {
     var rng = random.new(seed), sent = List<Message>()
-    setup = Setup { phones: 4, collectors: 2 + seed % 2, minimum: 2 }
+    setup = if has_quorum {
+      Setup { phones: 4, collectors: 3, minimum: 2, quorum: 2 }
+    } else {
+      Setup { phones: 4, collectors: 2 + seed % 2, minimum: 2 }
+    }
+
     var cluster = Cluster.new(setup, random.stream(seed, 1))
     for _ in 0..3 {
       minutes = List.filled_by(4, _ => Minutes(rng.below(1000)))
@@ -62,11 +68,11 @@ test "the rules hold when clocks disagree, and messages are replayed in any orde
       }
     }
 
-    var lists = Map<(Size, Node), List<Size>>()
+    var lists = Map<Size, List<Size>>()  // by round, whichever collector sent it
     for message in sent {
       :verdict(verdict) = message.body else continue
       expect verdict.sum is none or verdict.contributors.size >= 2
-      first = lists.get_or_insert((message.round, message.from), verdict.contributors)
+      first = lists.get_or_insert(message.round, verdict.contributors)
       expect first == verdict.contributors
     }
   }

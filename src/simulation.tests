@@ -1,4 +1,5 @@
 import ./network { Link, Percent }
+import ./protocol { Body }
 import ./shares { Share, modulus }
 
 type FewMinutes = List<Minutes> where 1 <= it.size <= 6
@@ -295,4 +296,92 @@ test "whichever collectors are lost, early or late, a round gets through just if
         }
     }
   }
+}
+
+// What follows is the same kind of model for a round with a quorum.
+fn heard_by(ended: RoundResult, tick: Int, is_wanted: fn(Body) -> Bool) -> List<Size> {
+  var heard = Set<Size>()
+  for event in ended.events {
+    Message { round, from, to, body } = event.message
+    if event.tick > tick or event.fate is :lost(_) or round != ended.round { continue }
+    if to is :analyst and from is :collector(id) and is_wanted(body) { _ = heard.add(id) }
+  }
+
+  heard.keys().sorted()
+}
+
+fn has_reached(ended: RoundResult, phone: Size, collector: Size) -> Bool {
+  ticks_to_spare(ended, phone, collector) is some(ticks) and ticks >= 0
+}
+
+fn who_reached(ended: RoundResult, setup: Setup, collectors: [Size]) -> List<Size> {
+  phones = List.filled_by(setup.phones, phone => Size(phone))
+  phones.filter(phone => collectors.all(id => has_reached(ended, phone, id)))
+}
+
+fn model_panel(ended: RoundResult, setup: Setup, quorum: Int) -> Panel? {
+  for tick in 60..=95 by 5 {
+    heard = heard_by(ended, tick, body => body is :roster(_))
+    if heard.size < quorum { continue }
+    var ranked = heard.sorted_by(id => (-who_reached(ended, setup, [id]).size, id))
+    while ranked.size > quorum and who_reached(ended, setup, ranked).size < setup.minimum {
+      _ = ranked.pop()
+    }
+
+    contributors = who_reached(ended, setup, ranked)
+    return Panel { collectors: ranked.sorted(), contributors, fixed_at: tick }
+  }
+
+  none
+}
+
+fn expect_as_modeled(ended: RoundResult, setup: Setup, quorum: Int, minutes: [Minutes]) {
+  expect ended.panel == model_panel(ended, setup, quorum)
+  chosen = ended.panel else {
+    heard = heard_by(ended, 95, body => body is :roster(_))
+    unheard = List.filled_by(setup.collectors, id => Size(id)).filter(id => not heard.has(id))
+    expect ended.outcome == :no_quorum(unheard) and ended.excluded.is_empty()
+    return
+  }
+
+  var excluded = List<Exclusion>()
+  for phone in 0..setup.phones {
+    missed = chosen.collectors.filter(id => not has_reached(ended, phone, id))
+    if not missed.is_empty() { excluded.push(Exclusion { phone, missed }) }
+  }
+
+  answered = heard_by(ended, 100, body => body is :verdict(_))
+  expect ended.excluded == excluded
+  expect ended.outcome
+    == if chosen.contributors.size < setup.minimum {
+      Outcome.too_few(chosen.contributors)
+    } else if answered.size < quorum {
+      Outcome.no_verdict(chosen.collectors.filter(id => not answered.has(id)))
+    } else {
+      Outcome.published(chosen.contributors, chosen.contributors.sum(phone => minutes[phone]))
+    }
+}
+
+test "with a quorum, a round ends as the model says, under every kind of fault" {
+  minutes: List<Minutes> = [1, 20, 300, 4000, 50_000]
+  faults = Faults { loss: 45, duplicates: 20, max_delay: 14 }
+  var ticks = Set<Int>(), outcomes = List<Outcome>()
+  for seed in 0..150 {
+    (quorum, collectors) = [(2, 3), (3, 4), (3, 5), (4, 7), (6, 7)][seed % 5]
+    setup = Setup { phones: 5, collectors, minimum: 2 + seed % 4, quorum }
+    var simulation = Simulation.new(setup, faults, Risks { dropouts: 10, outages: 40 }, seed)
+    for _ in 0..3 {
+      ended = simulation.run_round(minutes, is_traced: true)
+      expect_as_modeled(ended, setup, quorum, minutes)
+      if ended.panel is some(chosen) { ticks.add(chosen.fixed_at) }
+      outcomes.push(ended.outcome)
+    }
+  }
+
+  // Panels were fixed at each of the eight ticks, and rounds ended in each way.
+  expect ticks.size == 8
+  expect outcomes.count(outcome => outcome is :published(_, _)) >= 10
+  expect outcomes.count(outcome => outcome is :too_few(_)) >= 10
+  expect outcomes.count(outcome => outcome is :no_verdict(_)) >= 10
+  expect outcomes.count(outcome => outcome is :no_quorum(_)) >= 10
 }

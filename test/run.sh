@@ -25,3 +25,12 @@ grep -qx '  contributors: phones 1-6, 8-10000' out
 # One phone in ten is cut off. This takes a few seconds at most, as it does with no cuts.
 timeout 30 "$PROGRAM" --phones 300000 --rounds 1 $(seq -f '--cut=p%g:c2' 30000) > out
 grep -qx '  contributors: phones 30001-300000' out
+
+# The same counts and a large round, with a quorum and three of the most collectors lost.
+lost='--collectors 7 --quorum 4 --down c2:0-100 --down c4:50-100 --down c6:0-45'
+"$PROGRAM" --counts "$counts" $lost --cut p7:c5 > out
+grep -qx 'Round 1: 9,998,999,990,001 minutes from 9,999 of 10,000 phones' out
+grep -qx '  panel: collectors 1, 3-5, 7' out
+
+timeout 30 "$PROGRAM" --phones 100000 --rounds 1 $lost > out
+grep -qx '  contributors: phones 1-100000' out
