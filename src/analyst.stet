@@ -5,7 +5,7 @@ import ./polynomial
 import ./protocol {
   Body, Message, Roster, Setup, Verdict, asking_tick, closing_tick, last_panel_tick,
 }
-import ./shares { modulus }
+import ./shares { Share, modulus }
 
 // How a round ends. In every case but the first, it's abandoned.
 pub type Outcome =
@@ -31,7 +31,17 @@ pub type Analyst {
   pub readonly verdicts: List<Verdict?>,  // by collector
 }
   claim @verdicts.size == @setup.collectors
+  claim @rosters.size == @setup.collectors
+  claim (@stage is :needs_everyone) == (@setup.quorum is none)
+  claim if @stage is :fixed(chosen) { chosen.is_drawn_from(@rosters, @setup) }
+  claim if @stage is :gave_up { not @has_enough_rosters() }
+  // A panel is fixed once, and so is its list.
+  claim every method { old @stage is :gathering or @stage == old @stage }
   claim every method { @round == old @round and @setup == old @setup }
+
+pub spec fn Analyst.has_enough_rosters(self) -> Bool {
+  @rosters.count(roster => roster is not none) >= @setup.sums_needed()
+}
 
 pub fn Analyst.new(round: Size, setup: Setup) -> Analyst {
   Analyst {
@@ -56,6 +66,8 @@ pub fn Analyst.wake(edit self, tick: Int) -> List<Message> {
   claim every message in result {
     message.round == @round and message.from is :analyst and @may_ask(message.body)
   }
+
+  claim @verdicts == old @verdicts and identical(@rosters, old @rosters)
 
   if @stage is :gathering and tick >= asking_tick {
     if Panel.choose(@rosters, @setup, tick) is some(chosen) {
@@ -150,6 +162,16 @@ fn Analyst.outcome_from_everyone(self) -> Outcome {
 }
 
 fn Analyst.outcome_from_panel(self, chosen: Panel) -> Outcome {
+  proved require @stage == :fixed(chosen)
+
+  // A total takes a quorum of sums, all for the panel's list.
+  claim if result is :published(contributors, total) {
+    contributors == chosen.contributors
+      and contributors.size >= @setup.minimum
+      and @sums().count(sum => sum is not none) >= @setup.sums_needed()
+      and polynomial.is_value_at_zero(total, @sums())
+  }
+
   if chosen.contributors.size < @setup.minimum { return :too_few(chosen.contributors) }
   sums = @verdicts.map(verdict => verdict?.sum)
   if sums.count(sum => sum is not none) < @setup.sums_needed() { return :no_verdict(@unheard()) }
@@ -162,12 +184,18 @@ fn Analyst.outcome_from_panel(self, chosen: Panel) -> Outcome {
   :published(chosen.contributors, polynomial.recover(sums))
 }
 
+pub spec fn Analyst.sums(self) -> [Share?] { @verdicts.map(verdict => verdict?.sum) }
+
 pub spec fn is_sum_for(heard: Verdict?, contributors: [Size]) -> Bool {
   heard is some(verdict) and verdict.contributors == contributors and verdict.sum is not none
 }
 
 // The collectors that owe it an answer.
 fn Analyst.unheard(self) -> List<Size> {
+  claim every id: Size {
+    result.has(id) == (id < @setup.collectors and @is_owed_by(id))
+  }
+
   var collectors = List<Size>()
   for id in 0..@setup.collectors {
     if @is_owed_by(id) { collectors.push(id) }

@@ -1,12 +1,13 @@
 // All the nodes together. The caller plays the network and the clock: it wakes any node at any
 // tick, and delivers any message that was ever sent, as late and as often as it likes.
-part proofs/cluster
+part proofs/cluster, proofs/quorum
 
 import random { Rng }
-import ./analyst { Analyst, Outcome }
+import ./analyst { Analyst, Outcome, Stage }
 import ./collector { Collector }
 import ./masks { Dealer, nth_draw }
 import ./phone { Phone }
+import ./polynomial { Curve, height, wrapped }
 import ./protocol { Message, Node, Roster, Setup, Verdict, closing_tick, is_increasing }
 import ./shares { Minutes, Share, modulus }
 
@@ -30,10 +31,14 @@ pub type Cluster {
   claim every a in @sent {
     every b in @sent { is_consistent(a, b) }
   }
+  // All the verdicts of a round, from all the collectors, are for one list.
+  claim every a in @sent {
+    every b in @sent { are_for_one_list(a, b) }
+  }
   // A share only ever goes from a phone to a collector, and the analyst only gets verdicts, or with
   // a quorum rosters too.
   claim every message in @sent { is_discreet(message, @setup) }
-  // Nothing leaves the record that those three claims are about.
+  // Nothing leaves the record that those four claims are about.
   claim every method {
     (old @sent).size <= @sent.size and identical(@sent[..(old @sent).size], old @sent)
   }
@@ -49,7 +54,18 @@ pub type Cluster {
   claim are_placed(@collectors, @round, @setup)
   claim @analyst.round == @round and @analyst.setup == @setup
   claim every each in @collectors { holds_true_shares(each, @phones) }
-  claim every each in @collectors { holds_true_rosters(each, @collectors) }
+  claim every each in @collectors { holds_true_rosters(each.rosters, @collectors) }
+  claim holds_true_rosters(@analyst.rosters, @collectors)
+  claim every each in @collectors {
+    if @setup.quorum is not none and each.verdict is some(verdict) {
+      is_panels_list(verdict.contributors, @analyst.stage)
+    }
+  }
+  claim every message in @sent {
+    if message.round == @round and message.body is :sum_request(listed) {
+      is_panels_list(listed, @analyst.stage)
+    }
+  }
   claim holds_true_verdicts(@analyst, @collectors)
   claim every message in @sent {
     message.round < @round or (message.round == @round and is_true(message, @phones, @collectors))
@@ -58,6 +74,12 @@ pub type Cluster {
 spec fn is_consistent(a: Message, b: Message) -> Bool {
   if a.round == b.round and a.from == b.from and a.body is :verdict(x) and b.body is :verdict(y) {
     x == y
+  }
+}
+
+spec fn are_for_one_list(a: Message, b: Message) -> Bool {
+  if a.round == b.round and a.body is :verdict(x) and b.body is :verdict(y) {
+    x.contributors == y.contributors
   }
 }
 
@@ -154,6 +176,14 @@ pub fn Cluster.deliver(edit self, message: Message) -> Message? {
     :phone(id) => @phones[id].receive(message)
     :analyst => @analyst.receive(message)
     :collector(id) => if @collectors[id].receive(message) is some(reply) {
+      prove every earlier in @sent { are_for_one_list(earlier, reply) } by {
+        if earlier.round == @round
+            and earlier.body is :verdict(_)
+            and earlier.from is :collector(peer) {
+          lists_agree(@collectors, @round, @setup, @analyst.stage, id, peer)
+        }
+      }
+
       @sent = proof_only(@sent + [reply])
       return reply
     }
@@ -205,7 +235,28 @@ pub fn Cluster.outcome(self) -> Outcome {
   }
 
   prove is_exact(outcome, @minutes, @setup.minimum) by {
-    if outcome is :published(contributors, _) { masks_cancel(self, contributors) }
+    if outcome is :published(contributors, total) {
+      if @setup.quorum is none {
+        masks_cancel(self, contributors)
+      } else {
+        quorum_gives_total(self, contributors, total)
+      }
+    }
+  }
+
+  prove @explains(outcome) by {
+    if @analyst.stage is :fixed(chosen) {
+      lists_who_reached_panel(self, chosen.contributors)
+      someone_is_silent(self)
+      prove every heard in @analyst.verdicts {
+        if heard is some(verdict) { verdict.contributors == chosen.contributors }
+      }
+    }
+
+    prove if outcome is :no_verdict(silent) {
+      not silent.is_empty()
+        and @analyst.verdicts.count(heard => heard is not none) < @setup.sums_needed()
+    }
   }
 
   outcome
@@ -216,11 +267,13 @@ pub spec fn Cluster.explains(self, outcome: Outcome) -> Bool {
   match outcome {
     :published(contributors, _) => @reached_all(contributors)
     :too_few(reached) => @reached_all(reached) and reached.size < @setup.minimum
-    :no_verdict(silent) => not silent.is_empty() and every id: Size {
-      silent.has(id)
-        == (id < @setup.collectors and @analyst.relies_on(id) and @analyst.verdicts[id] is none)
-    }
-    :no_quorum(unheard) => every id: Size {
+    :no_verdict(silent) => not silent.is_empty()
+      and @analyst.verdicts.count(heard => heard is not none) < @setup.sums_needed()
+      and every id: Size {
+        silent.has(id)
+          == (id < @setup.collectors and @analyst.relies_on(id) and @analyst.verdicts[id] is none)
+      }
+    :no_quorum(unheard) => @analyst.stage is :gathering | :gave_up and every id: Size {
       unheard.has(id) == (id < @setup.collectors and @analyst.rosters[id] is none)
     }
     :lists_differ => false

@@ -126,6 +126,10 @@ pub fn Collector.receive(edit self, message: Message) -> Message? {
 
 // The list has to be of different phones on its roster, or one phone could pass for a whole group.
 fn Collector.can_add_up(self, contributors: [Size]) -> Bool {
+  claim if result {
+    is_increasing(contributors) and every phone in contributors { @held.has(phone) }
+  }
+
   own = @roster() else return false
   for at, phone in contributors {
     if not own.has(phone) or (at > 0 and contributors[at - 1] >= phone) { return false }

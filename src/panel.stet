@@ -1,18 +1,45 @@
 // How the analyst chooses the collectors whose rosters decide a round that has a quorum.
-import ./protocol { Roster, Setup, phones_on_all }
+import ./protocol { Roster, Setup, is_increasing, phones_on_all }
 
 // The contributors are the phones that are on the rosters of all these collectors.
 pub data Panel { collectors: List<Size>, contributors: List<Size>, fixed_at: Int }
 
+// It has at least a quorum of those who gave rosters, and lists just the phones on all of theirs.
+// It only settles for too few phones if it can't spare another collector.
+pub spec fn Panel.is_drawn_from(self, rosters: [Roster?], setup: Setup) -> Bool {
+  is_increasing(@collectors)
+    and @collectors.size >= setup.sums_needed()
+    and (@collectors.size == setup.sums_needed() or @contributors.size >= setup.minimum)
+    and (every id in @collectors { rosters.get(id) is some(some(_)) })
+    and is_increasing(@contributors)
+    and every phone: Size {
+      @contributors.has(phone)
+        == (phone < setup.phones and is_listed_by(@collectors, phone, rosters))
+    }
+}
+
+pub spec fn is_listed_by(collectors: [Size], phone: Size, rosters: [Roster?]) -> Bool {
+  every id in collectors { rosters.get(id) is some(some(listed)) and listed.has(phone) }
+}
+
 // `rosters` is by collector. Returns none if fewer than a quorum of them are there.
 pub fn Panel.choose(rosters: [Roster?], setup: Setup, tick: Int) -> Panel? {
+  claim (result is none) == (rosters.count(roster => roster is not none) < setup.sums_needed())
+  claim if result is some(chosen) { chosen.is_drawn_from(rosters, setup) }
+
   var collectors = List<Size>()
   for id, roster in rosters {
+    invariant is_increasing(collectors)
+      and every earlier in collectors { earlier < id and rosters[earlier] is not none }
+
     if roster is not none { collectors.push(id) }
   }
 
   if collectors.size < setup.sums_needed() { return none }
   loop {
+    invariant is_increasing(collectors) and collectors.size >= setup.sums_needed()
+    invariant every id in collectors { rosters.get(id) is some(some(_)) }
+
     contributors = phones_on_all(collectors.map(id => rosters[id]), setup.phones)
     if collectors.size == setup.sums_needed() or contributors.size >= setup.minimum {
       return Panel { collectors, contributors, fixed_at: tick }

@@ -38,9 +38,16 @@ pub fn Phone.for_quorum(
   masks: [Share],
   collectors: Size,
 ) -> Phone {
+  claim result.id == id and result.round == round and result.coefficients == masks
+  claim result.shares.size == collectors and result.splits_for_quorum(minutes)
+
   parts = polynomial.split(minutes, masks, collectors)
   has_receipt = List.filled(parts.size, false)
   Phone { id, round, shares: parts, coefficients: masks, has_receipt }
+}
+
+pub spec fn Phone.splits_for_quorum(self, minutes: Minutes) -> Bool {
+  every to, share in @shares { share == polynomial.share_at(minutes, @coefficients, to + 1) }
 }
 
 pub fn Phone.wake(self, tick: Int) -> List<Message> {

@@ -1,13 +1,17 @@
 // What stays true of a cluster under any schedule, and why that makes its totals exact.
 part of cluster
 
-// Each phone's shares add up to its minutes.
+// Each phone's shares add up to its minutes, or with a quorum lie on its polynomial.
 spec fn are_dealt(phones: [Phone], round: Int, setup: Setup, minutes: [Minutes]) -> Bool {
   phones.size == minutes.size and every id, each in phones {
     each.id == id
       and each.round == round
       and each.shares.size == setup.collectors
-      and each.shares.sum() % modulus == minutes[id]
+      and if setup.quorum is none {
+        each.shares.sum() % modulus == minutes[id]
+      } else {
+        each.coefficients.size == setup.masks_per_phone() and each.splits_for_quorum(minutes[id])
+      }
   }
 }
 
@@ -37,8 +41,8 @@ spec fn holds_true_shares(holder: Collector, phones: [Phone]) -> Bool {
   }
 }
 
-spec fn holds_true_rosters(holder: Collector, collectors: [Collector]) -> Bool {
-  every id, filed in holder.rosters {
+spec fn holds_true_rosters(rosters: [Roster?], collectors: [Collector]) -> Bool {
+  every id, filed in rosters {
     if filed is some(roster) { is_roster_of(roster, collectors, id) }
   }
 }
@@ -67,6 +71,15 @@ proof fn lists_who_reached_all(cluster: Cluster, id: Int) {
   claim if cluster.collectors[id].verdict is some(verdict) {
     cluster.reached_all(verdict.contributors)
   }
+
+  if cluster.collectors[id].verdict is some(verdict) {
+    if cluster.setup.quorum is none {
+      prove every each in cluster.collectors { cluster.analyst.relies_on(each.id) }
+      prove cluster.reached_all(verdict.contributors)
+    } else {
+      lists_who_reached_panel(cluster, verdict.contributors)
+    }
+  }
 }
 
 proof fn only_one_list(cluster: Cluster, a: [Size], b: [Size]) {
@@ -79,6 +92,7 @@ proof fn only_one_list(cluster: Cluster, a: [Size], b: [Size]) {
 // Put the contributors' shares in a table, with a row for each phone and a column for each
 // collector. The analyst adds up the columns, and each row adds up to a phone's minutes.
 proof fn masks_cancel(cluster: Cluster, contributors: [Size]) {
+  require cluster.setup.quorum is none
   require every heard in cluster.analyst.verdicts { analyst.is_sum_for(heard, contributors) }
   claim every phone in contributors { phone < cluster.minutes.size }
   claim cluster.analyst.verdicts.sum(verdict => verdict?.sum else 0) % modulus
@@ -143,7 +157,7 @@ proof fn sum_of_remainders<T: Exact>(items: [T], value: fn(T) -> Int) {
 proof fn total_never_wraps(contributors: [Size], minutes: [Minutes]) {
   require is_increasing(contributors), minutes.size <= shares.max_phones
   require every phone in contributors { phone < minutes.size }
-  claim 0 <= contributors.sum(phone => minutes.get(phone) else 0) < modulus
+  claim 0 <= contributors.sum(phone => minutes.get(phone) else 0) < polynomial.prime
 
   pigeonhole_in_range(contributors, phone => phone, 0, minutes.size)
 }
