@@ -69,6 +69,12 @@ pub fn Analyst.wake(edit self, tick: Int) -> List<Message> {
 
   claim @verdicts == old @verdicts and identical(@rosters, old @rosters)
 
+  // It fixes a panel as soon as it may, and only gives up at its last chance.
+  claim if old @stage is :gathering {
+    (@stage is :fixed(_)) == (tick >= asking_tick and @has_enough_rosters())
+      and (@stage is :gave_up) == (tick >= last_panel_tick and not @has_enough_rosters())
+  }
+
   if @stage is :gathering and tick >= asking_tick {
     if Panel.choose(@rosters, @setup, tick) is some(chosen) {
       @stage = :fixed(chosen)
@@ -108,6 +114,16 @@ pub fn Analyst.receive(edit self, message: Message) {
         or (message.round == @round
           and message.from == :collector(id)
           and message.body is :verdict(_)))
+  }
+
+  // Likewise for rosters, but only while it's gathering them.
+  claim every id, heard in @rosters {
+    (heard is not none)
+      == ((old @rosters)[id] is not none
+        or (@stage is :gathering
+          and message.round == @round
+          and message.from == :collector(id)
+          and message.body is :roster(_)))
   }
 
   if message.round != @round { return }
@@ -205,6 +221,9 @@ fn Analyst.unheard(self) -> List<Size> {
 }
 
 fn Analyst.is_owed_by(self, id: Size) -> Bool {
+  proved require id < @setup.collectors
+  claim never panics
+
   match @stage {
     :needs_everyone => @verdicts[id] is none
     :gathering | :gave_up => @rosters[id] is none

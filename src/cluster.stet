@@ -7,7 +7,7 @@ import ./analyst { Analyst, Outcome, Stage }
 import ./collector { Collector }
 import ./masks { Dealer, nth_draw }
 import ./phone { Phone }
-import ./polynomial { Curve, height, wrapped }
+import ./polynomial { Curve, Position, height, wrapped }
 import ./protocol { Message, Node, Roster, Setup, Verdict, closing_tick, is_increasing }
 import ./shares { Minutes, Share, modulus }
 
@@ -116,6 +116,27 @@ pub proof fn no_draw_is_shared(setup: Setup, a: MaskUse, b: MaskUse) {
   claim first_draw(setup, a.round, a.phone) + a.at != first_draw(setup, b.round, b.phone) + b.at
 }
 
+// Whatever a phone was dealt, fewer collectors than the quorum can't tell its count from another.
+pub proof fn small_groups_learn_nothing(
+  cluster: Cluster,
+  id: Size,
+  group: [Position],
+  other: Minutes,
+) {
+  require id < cluster.phones.size
+  require cluster.setup.quorum is some(needed) and group.size < needed
+
+  claim cluster.phones[id].splits_for_quorum(cluster.minutes[id])
+  claim polynomial.fits_as_well(cluster.minutes[id], other, cluster.phones[id].coefficients, group)
+
+  polynomial.shares_fit_any_count(
+    cluster.minutes[id],
+    other,
+    cluster.phones[id].coefficients,
+    group,
+  )
+}
+
 // It's in round 0, in which no phone takes part. Every mask will come from `mask_rng`.
 pub fn Cluster.new(setup: Setup, mask_rng: Rng) -> Cluster {
   claim result.setup == setup and result.round == 0 and result.dealer.origin == mask_rng
@@ -153,6 +174,10 @@ pub fn Cluster.wake(edit self, node: Node, tick: Int) -> List<Message> {
         == ((old @collectors)[id].is_open() and (node != :collector(id) or tick < closing_tick))
   }
 
+  claim if @analyst.stage is :gathering {
+    old @analyst.stage is :gathering and (node is not :analyst or tick < protocol.last_panel_tick)
+  }
+
   outbox = match node {
     :phone(id) => @phones[id].wake(tick)
     :collector(id) => @collectors[id].wake(tick)
@@ -171,6 +196,8 @@ pub fn Cluster.deliver(edit self, message: Message) -> Message? {
 
   // A collector holds a phone's share if, and only if, one reached it while it was open.
   claim every id, each in @collectors { has_received(each, (old @collectors)[id], message) }
+
+  claim @analyst.stage == old @analyst.stage
 
   match message.to {
     :phone(id) => @phones[id].receive(message)

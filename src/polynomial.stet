@@ -173,17 +173,30 @@ pub proof fn shares_fit_any_count(
 ) {
   require group.size <= masks.size, every mask in masks { mask < prime }
 
-  spec offsets = unseen_change(group, other - minutes)[1..]
-  spec disguise = shifted(masks, offsets, 1)
-  claim disguise.size == masks.size and every mask in disguise { 0 <= mask < prime }
-  claim shifted(disguise, offsets, -1) == masks
-  claim every x in group { share_at(other, disguise, x) == share_at(minutes, masks, x) }
+  claim fits_as_well(minutes, other, masks, group)
 
+  offsets = unseen_change(group, other - minutes)[1..]
+  disguise = shifted(masks, offsets, 1)
   shift_back(masks, offsets)
   prove every x in group { share_at(other, disguise, x) == share_at(minutes, masks, x) } by {
     change_is_unseen(group, other - minutes, x)
     shift_keeps_share(minutes, other, masks, unseen_change(group, other - minutes), x)
   }
+}
+
+// Under masks that differ by fixed offsets, a count of `other` gives the group the same shares.
+pub spec fn fits_as_well(
+  minutes: Minutes,
+  other: Minutes,
+  masks: [Share],
+  group: [Position],
+) -> Bool {
+  offsets = unseen_change(group, other - minutes)[1..]
+  disguise = shifted(masks, offsets, 1)
+  disguise.size == masks.size
+    and (every mask in disguise { 0 <= mask < prime })
+    and shifted(disguise, offsets, -1) == masks
+    and every x in group { share_at(other, disguise, x) == share_at(minutes, masks, x) }
 }
 
 // Adds each offset to its mask, or subtracts it if the sign is -1.

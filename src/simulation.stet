@@ -5,7 +5,7 @@ import ./cluster { Cluster, has_received, is_exact }
 import ./downtime { Downtime, Outage, Risks }
 import ./network { Faults, Loss, Network }
 import ./panel { Panel }
-import ./protocol { Message, Node, Setup, retry_ticks, round_ticks }
+import ./protocol { Message, Node, Setup, last_panel_tick, retry_ticks, round_ticks }
 import ./shares { Minutes }
 
 // Each use of chance has its own stream of the seed, so that changing one leaves the others alone.
@@ -65,6 +65,13 @@ pub fn Simulation.run_round(edit self, minutes: [Minutes], is_traced: Bool = fal
   claim is_exact(result.outcome, minutes, @nodes.setup.minimum)
   claim @nodes.explains(result.outcome)
   claim are_exclusions(result.excluded, @nodes)
+  claim if @nodes.analyst.stage is :fixed(chosen) {
+    result.panel == chosen
+  } else {
+    result.panel is none
+  }
+
+  claim if result.outcome is :no_quorum(_) { not @nodes.analyst.has_enough_rosters() }
 
   // No phone is both counted and excluded, and none goes unmentioned.
   claim if result.outcome is :published(contributors, _) {
@@ -81,9 +88,17 @@ pub fn Simulation.run_round(edit self, minutes: [Minutes], is_traced: Bool = fal
   if is_traced { @events = List<Event>() }
   everyone = @nodes.setup.nodes()
   for tick in 0..round_ticks {
+    invariant tick <= last_panel_tick or @nodes.analyst.stage is not :gathering
+
     while @network.next_arrival() is some(message) { @deliver(message, tick) }
     if tick % retry_ticks == 0 {
-      for node in everyone { @wake(node, tick) }
+      for at, node in everyone {
+        invariant if @nodes.analyst.stage is :gathering {
+          tick < last_panel_tick or at < everyone.size
+        }
+
+        @wake(node, tick)
+      }
     }
 
     @network.pass_tick()
@@ -102,6 +117,9 @@ pub fn Simulation.run_round(edit self, minutes: [Minutes], is_traced: Bool = fal
 
 fn Simulation.wake(edit self, node: Node, tick: Int) {
   claim @nodes.minutes == old @nodes.minutes and @nodes.round == old @nodes.round
+  claim if @nodes.analyst.stage is :gathering {
+    old @nodes.analyst.stage is :gathering and (node is not :analyst or tick < last_panel_tick)
+  }
 
   if @downtime.is_down(node, tick) { return }
   for message in @nodes.wake(node, tick) {
