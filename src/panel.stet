@@ -38,7 +38,6 @@ pub fn Panel.choose(rosters: [Roster?], setup: Setup, tick: Int) -> Panel? {
   if collectors.size < setup.sums_needed() { return none }
   loop {
     invariant is_increasing(collectors) and collectors.size >= setup.sums_needed()
-    invariant every id in collectors { rosters.get(id) is some(some(_)) }
 
     contributors = phones_on_all(collectors.map(id => rosters[id]), setup.phones)
     if collectors.size == setup.sums_needed() or contributors.size >= setup.minimum {

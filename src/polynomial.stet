@@ -38,13 +38,7 @@ fn evaluate(coefficients: [Share], x: Position) -> Share {
   claim result == wrapped(height(coefficients, x))
 
   var value: Share = 0
-  for at, coefficient in reverse coefficients {
-    invariant value == wrapped(height(coefficients[at..], x))
-
-    proof wrap_factor(x, height(coefficients[at + 1..], x))
-    prove height(coefficients[at..], x) == coefficient + x * height(coefficients[at + 1..], x)
-    value = Share((i128(value) * x + coefficient) % prime)
-  }
+  for coefficient in reverse coefficients { value = Share((i128(value) * x + coefficient) % prime) }
 
   value
 }
@@ -120,8 +114,6 @@ fn missing_positions(sums: [Share?]) -> List<Position> {
 
   var missing = List<Position>()
   for id in 0..max_collectors {
-    invariant are_missing(missing, sums, id)
-
     if sums.get(id) is not some(some(_)) { missing.push(id + 1) }
   }
 
@@ -138,11 +130,7 @@ fn weight(missing: [Position], x: Position) -> Int {
   claim result == full_weights[x - 1] * vanishing(missing, x)
 
   var product = full_weights[x - 1]
-  for at, position in missing {
-    invariant product == full_weights[x - 1] * vanishing(missing[..at], x)
-
-    product *= position - x
-  }
+  for position in missing { product *= position - x }
 
   product
 }

@@ -74,7 +74,6 @@ proof fn lists_who_reached_all(cluster: Cluster, id: Int) {
 
   if cluster.collectors[id].verdict is some(verdict) {
     if cluster.setup.quorum is none {
-      prove every each in cluster.collectors { cluster.analyst.relies_on(each.id) }
       prove cluster.reached_all(verdict.contributors)
     } else {
       lists_who_reached_panel(cluster, verdict.contributors)

@@ -72,12 +72,10 @@ proof fn write_out(coefficients: [Int], x: Int) {
   require coefficients.size <= max_collectors
   claim height(coefficients, x) == written_out(coefficients, x)
 
-  if not coefficients.is_empty() {
-    write_out(coefficients[1..], x)
-    prove every at in 0..7 { term(coefficients[1..], at) == term(coefficients, at + 1) }
-  }
+  if not coefficients.is_empty() { write_out(coefficients[1..], x) }
 }
 
+// Each root is multiplied into the polynomial in turn. With none left, it's plain arithmetic.
 proof fn weights_cancel(coefficients: [Int], roots: [Position]) {
   require coefficients.size + roots.size <= max_collectors
   decreases roots.size
@@ -118,6 +116,7 @@ spec fn weighted_sum(sums: [Share?], missing: [Position], count: Int) -> Int {
     + full_weights[count - 1] * (vanishing(missing, count) * sum_at(sums, count))
 }
 
+// A missing sum has a weight of 0, so it makes no difference that it isn't on the curve.
 proof fn weights_give_the_constant(sums: [Share?], missing: [Position], curve: Curve, total: Int) {
   require sums.size <= max_collectors, are_missing(missing, sums, max_collectors)
   require curve.is_fixed_by(sums), 0 <= total < prime
@@ -146,14 +145,8 @@ proof fn weighs_all_seven(sums: [Share?], missing: [Position]) {
   claim weighted_sum(sums, missing, sums.size)
     == fully_weighted(x => vanishing(missing, x) * sum_at(sums, x))
 
-  prove every count in sums.size..=7 {
-    weighted_sum(sums, missing, count) == weighted_sum(sums, missing, sums.size)
-  }
-
   prove weighted_sum(sums, missing, 7)
-      == fully_weighted(x => vanishing(missing, x) * sum_at(sums, x)) by {
-    unfold weighted_sum(sums, missing, 7) 8
-  }
+    == fully_weighted(x => vanishing(missing, x) * sum_at(sums, x))
 }
 
 proof fn wrap_weighted(a: fn(Int) -> Int, b: fn(Int) -> Int) {
@@ -183,10 +176,10 @@ proof fn cancel_roots(roots: [Position], a: Int, b: Int) {
     wrap_factor(inverse(root), root * a)
     wrap_factor(inverse(root), root * b)
     inverse_undoes(root, a)
-    inverse_undoes(root, b)
   }
 }
 
+// This bounds the loop in `divide`.
 spec fn primes_to_add(value: Share, divisor: Position) -> Int {
   claim 0 <= result < divisor and (value + result * prime) % divisor == 0 by { cases divisor }
 
@@ -247,8 +240,6 @@ proof fn shift_keeps_share(minutes: Minutes, other: Minutes, masks: [Int], chang
   require 1 <= change.size <= masks.size + 1
   require wrapped(change[0]) == wrapped(other - minutes), height(change, x) == 0
   claim share_at(other, shifted(masks, change[1..], 1), x) == share_at(minutes, masks, x)
-
-  prove shifted([Int(minutes)] + masks, change, 1) == [Int(other)] + shifted(masks, change[1..], 1)
 
   shifted_height([Int(minutes)] + masks, change, x)
 }

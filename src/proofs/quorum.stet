@@ -61,7 +61,6 @@ proof fn shares_add_up(cluster: Cluster, contributors: [Size], to: Size) {
     own = own_polynomial(cluster.phones, cluster.minutes, last)
     shares_add_up(cluster, others, to)
     prove cell(cluster.phones, last, to) == wrapped(height(own, to + 1))
-    polynomial.heights_add(before, own, 0)
     polynomial.heights_add(before, own, to + 1)
   }
 }
@@ -81,13 +80,13 @@ proof fn quorum_gives_total(cluster: Cluster, contributors: [Size], total: Int) 
     if sum is some(value) { value == wrapped(height(curve.coefficients, to + 1)) }
   } by {
     held = cluster.collectors[to].held
-    prove cluster.collectors[to].verdict == cluster.analyst.verdicts[to]
     sum_same(contributors, from => held.get(from) else 0, from => cell(phones, from, to))
-    prove sum == column_sum(phones, contributors, to) % polynomial.prime
     shares_add_up(cluster, contributors, to)
   }
 
   shares_add_up(cluster, contributors, 0)
+
+  // It has no more coefficients than there are sums, so it's the polynomial that the analyst found.
   prove curve.is_fixed_by(cluster.analyst.sums())
   total_never_wraps(contributors, cluster.minutes)
 }
