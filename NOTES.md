@@ -46,6 +46,7 @@ that. Without one, read "the panel" as all the collectors.
   others are silent.
 - A phone that drops out first sends none, some or all of its shares, and is back for the next round.
   An outage ends with its round at the latest. A cut lasts the whole run, in both directions.
+  With a quorum, a cut between two collectors is allowed, and does nothing.
 - `--down` gives a collector the same outage in every round, in place of its chance one, and leaves
   the seed's dropouts and other outages alone. Outages are printed in the collectors' order.
 - Exclusions, dropouts and outages are printed from the simulator's view, even for an abandoned

@@ -8,6 +8,8 @@ network that fails, and the analyst never receives one player's figure.
 3. Each adds up its shares for the phones that are on every roster, unless those are too few.
 4. At tick 100 the analyst adds up the collectors' sums, or abandons the round if it lacks one.
 
+With `--quorum K`, any K collectors' sums are enough. See "Surviving lost collectors" below.
+
 ## Running it
 
 Build it with `stet build`, which writes tmp/main. `--help` lists the options. There are no faults
@@ -38,31 +40,117 @@ choose the counts and the broken links. Add `--trace` to see each phone's shares
       excluded: phone 2 didn't reach collector 3
     1 round: 1 published, 0 abandoned
 
-A round of a million phones takes 3 to 11 seconds, depending on the machine, and 600 MB. Memory
-grows with phones times collectors, with the square of the collectors, and with the number of rounds
-that `--delay` spans. So it runs out long before the largest numbers that the options accept.
+To stage an outage, `--down c2:45-100` takes collector 2 down in every round, from tick 45 until
+it's back at tick 100, in place of its chance outage. You can give one for each collector.
+
+A round of a million phones takes 3 to 11 seconds, depending on the machine, and 620 MB, or about
+twice both with seven collectors and a quorum. Memory grows with phones times collectors, with the
+square of the collectors, and with the number of rounds that `--delay` spans. Large runs aren't
+refused, so it runs out long before the largest numbers that the options accept.
+
+## Surviving lost collectors
+
+`--quorum K` has to be more than half of the collectors. If it's all of them, nothing changes. "With
+a quorum" means that it's fewer, which allows at most 7 collectors. A round then goes like this:
+
+1. Phones send and collectors close as before, but from tick 40 it's the analyst that asks for the
+   rosters.
+2. At the first of ticks 60, 65, … 95 at which it has K rosters, it fixes the panel. That starts as
+   all whose rosters it has. While more than K remain and too few phones are on all their rosters,
+   it leaves out the one with the shortest roster, or on a tie the highest-numbered.
+3. It asks the panel for their sums for the phones on all their rosters, unless those are too few.
+4. At tick 100 it publishes the total if it has at least K sums.
+
+With 30 phones and `--outages 10`, three collectors lose 154 of 2,000 rounds. With `--quorum 2`,
+they lose none of those 2,000.
+
+### A worked example
+
+Take three collectors and a quorum of 2. Each phone draws one random mask, and gives collector
+number x the share `count + mask * x`. Each collector adds up what it holds.
+
+| | Count | Mask | Collector 1 | Collector 2 | Collector 3 |
+|-|-:|-:|-:|-:|-:|
+| Phone 1 | 30 | 5 | 35 | 40 | 45 |
+| Phone 2 | 45 | 20 | 65 | 85 | 105 |
+| Phone 3 | 7 | 11 | 18 | 29 | 40 |
+| Sum | 82 | 36 | 118 | 154 | 190 |
+
+The sums lie on the line `82 + 36 x`. One point doesn't fix a line, but any two do, and its value at
+0 is the total. The analyst finds that by weighing all the sums that it got:
+
+| Sums from | Weighed | Equals |
+|-|-|-|
+| collectors 1, 2 | `2 * 118 - 1 * 154` | `1 * 82` |
+| collectors 1, 3 | `3 * 118 - 1 * 190` | `2 * 82` |
+| collectors 2, 3 | `3 * 154 - 2 * 190` | `1 * 82` |
+| collectors 1-3 | `3 * 118 - 3 * 154 + 1 * 190` | `1 * 82` |
+
+Collector x's weight is the product of `y / (y - x)` for each other collector y that gave a sum. For
+collectors 1 and 3 that makes 3/2 and -1/2, and both sides are doubled to clear the fractions. A
+larger quorum works the same way, with K - 1 masks: for 3, a share is `count + a * x + b * x^2`.
+
+Real masks are huge, and everything wraps around at the prime 999999999999999989, or 10^18 - 11. So
+two numbers count as equal if they differ by a multiple of it. Here are the same counts in a trace:
+
+    $ tmp/main --counts 30,45,7 --quorum 2 --down c2:50-100 --trace
+    | Round 1 begins. Shares and sums wrap around at 999999999999999989.
+    | phone 1 played 30, and collector x gets 30 + 271697411743589126 x: 271697411743589156, 543394823487178282, 815092235230767408
+    | phone 2 played 45, and collector x gets 45 + 817415517297622852 x: 817415517297622897, 634831034595245760, 452246551892868623
+    | phone 3 played 7, and collector x gets 7 + 897580022541013756 x: 897580022541013763, 795160045082027530, 692740067623041297
+    ...
+    | tick 60  analyst fixes the panel: collectors 1-3, with phones 1-3 on every roster
+    ...
+    | tick 62  collector 1 -> analyst: sum 986692951582225827 for phones 1-3
+    | tick 62  collector 3 -> analyst: sum 960078854746677339 for phones 1-3
+    ...
+    | tick 100  analyst weighs the sums: 3 * 986692951582225827 - 1 * 960078854746677339 = 2 * 82
+    Round 1: 82 minutes from 3 of 3 phones
+      contributors: phones 1-3
+      panel: collectors 1-3
+      outage: collector 2, from tick 50 to 100
+    1 round: 1 published, 0 abandoned
+
+Check it by hand, or with a calculator that keeps every digit, such as `bc` or Python.
+
+- A split: for phone 2 and collector 2, `45 + 817415517297622852 * 2` is 1634831034595245749. Take
+  away the prime, and the share 634831034595245760 is left.
+- A sum: collector 1's three shares add up to 1986692951582225816. Take away the prime, and its sum
+  is left.
+- The total: the weighed sums come to 2000000000000000142. Take away the prime twice, and 164 is
+  left, which is `2 * 82`.
 
 ## What's proved
 
 These hold for any number of phones, collectors and rounds, however messages are lost, repeated,
-reordered or held over to a later round, and whenever each node wakes.
+reordered or held over to a later round, and whenever each node wakes. They hold with any quorum or
+none, and without one "the panel" is all the collectors.
 
-- A published total is exactly the sum of what its listed contributors played. None is listed twice.
+- A published total is exactly the sum of what its listed contributors played, whichever sums it
+  came from. None is listed twice.
 - No total is published, and no collector sends a sum, for a group below the minimum size.
-- A collector never sends two different contributor lists, or two different sums, in one round.
-- The contributors are just the phones from which every collector took a share. A collector takes
+- All the sums that are sent in a round, by all the collectors, are for one list. A collector never
+  sends two different lists, or two different sums, in one round.
+- A panel has at least K collectors, all of whose rosters the analyst has, and just K if its phones
+  are too few. It's fixed once, the first time from tick 60 that the analyst wakes with K rosters.
+  The analyst gives up if it wakes at or after tick 95 with fewer.
+- The contributors are just the phones from which the whole panel took a share. A collector takes
   one from every phone whose share for that round reaches it while it's up and hasn't closed, and it
   closes the first time that it wakes at or after the closing tick.
-- The excluded phones are just the others, each with just the collectors that it missed.
-- A round is only abandoned if the contributors are too few, or the analyst lacks a collector's
-  verdict. In that second case, it names just the collectors that it hasn't heard from.
+- The excluded phones are just the others, each with just the panel's collectors that it missed. If
+  the analyst gave up on a panel, none is excluded.
+- A round is only abandoned if the contributors are too few, or the analyst has fewer verdicts than
+  it needs, or with a quorum fewer rosters. In those last two cases, it names just the panel's
+  collectors whose verdicts it lacks, or just the collectors whose rosters it lacks.
 - A phone sends each collector only that collector's share. No other node sends a share, and the
-  analyst is only sent verdicts.
-- All of a phone's shares but the last are masks, and each mask is a separate draw from the seed's
+  analyst is only sent verdicts, and with a quorum rosters.
+- Without a quorum, all of a phone's shares but the last are masks. With one, it has K - 1 masks,
+  and its shares are as in the worked example. Each mask is a separate draw from the seed's
   generator. No draw is used for two masks: not by one phone, by two phones or in two rounds.
-- If any one of a phone's shares is withheld, the others fit every possible count equally well.
+- Without a quorum, if any one of a phone's shares is withheld, the others fit every possible count
+  equally well. With one, so do the shares of any group of fewer than K collectors.
 - Once the options are read, the command starts at most one simulation, with the minimum, phones,
-  collectors, faults and seed that they give. Each result that it reports comes from that
+  collectors, quorum, faults and seed that they give. Each result that it reports comes from that
   simulation, and is for that round's `--counts` if there are any.
 
 ## Where the proofs stop
@@ -83,24 +171,34 @@ reordered or held over to a later round, and whenever each node wakes.
 - That retries get rounds through, and that every phone is counted if nothing is lost or very late.
 - That nodes keep to the timetable, and that a round ends as a plain model says it should, given
   only its trace and outages.
-- That the shares which any two of three collectors hold are evenly spread, that shares show no
-  pattern across phones, rounds or seeds, and that they don't follow the invented counts.
-- Reading the options and their defaults, and when and how often each fault happens.
-- The words and numbers of the printed report and trace, and that the trace marks each share that
-  came too late and each message from an earlier round.
+- Which collectors a panel leaves out, that it stops once there are enough phones, and that a round
+  gets through whichever collectors are lost, so long as K are left.
+- That the shares which any two of three collectors hold are evenly spread without a quorum, as are
+  any two of five's with a quorum of 3. That shares show no pattern across phones, rounds or seeds,
+  and, without a quorum, that they don't follow the invented counts.
+- Reading the options and their defaults, when and how often each fault happens, and that `--down`
+  leaves the seed's dropouts and other outages alone.
+- The words and numbers of the printed report and trace, and that the trace marks each share or
+  roster that came too late and each message from an earlier round.
 
 ## What the model leaves out
 
-Nodes follow their rules, links are private, and a collector keeps its state through an outage.
-Shares come from the seed, so they aren't really secret: the last collector could learn every count
-by guessing it. Collectors who all collude learn every count too. A total also says something by
-itself: one of 0 means that nobody played, and two rounds with the same counts but different
-contributors give away the difference. Sums that reach the analyst late still add up to an abandoned
-round's total, though never for a group below the minimum.
+Nodes follow their rules, links are private, and a collector keeps its state through an outage. With
+a quorum, each collector only ever adds up one list, but it trusts the analyst to send the others
+the same one. Shares go to collectors, and phones never talk to each other.
+
+Shares come from the seed, so they aren't really secret: the last collector, or with a quorum any
+collector, could learn every count by guessing it. Collectors who all collude learn every count too,
+and with a quorum so do any K. A total also says something by itself, though it covers at least
+`--minimum` phones, which is 3 by default and never below 2. One of 0 means that nobody played, and
+two rounds with the same counts but different contributors give away the difference, even if that's
+one phone. Sums that reach the analyst late still add up to an abandoned round's total, though never
+for a group below the minimum.
 
 ## The code
 
-The nodes' rules are in src/phone.stet, src/collector.stet and src/analyst.stet. src/cluster.stet
-joins them, deals their masks from src/masks.stet, and states what's proved of the whole.
-src/simulation.stet runs that over the faults in src/network.stet and src/downtime.stet. The claims
-at the top of src/main.stet tie the run to its options.
+The nodes' rules are in src/phone.stet, src/collector.stet, src/analyst.stet and src/panel.stet.
+src/shares.stet has the arithmetic of shares, and src/polynomial.stet has it for a quorum.
+src/cluster.stet joins the nodes, deals their masks from src/masks.stet, and states what's proved of
+the whole. src/simulation.stet runs that over the faults in src/network.stet and src/downtime.stet.
+The claims at the top of src/main.stet tie the run to its options.

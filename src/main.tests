@@ -384,3 +384,21 @@ test "bad quorums are refused" with scenarios {
     expect_refusal("--quorum most", "--quorum")
   })
 }
+
+test "it prints the trace that README.md's worked example checks" with scenarios {
+  with_tool(() => {
+    lines = run_command("--counts 30,45,7 --quorum 2 --down c2:50-100 --trace").stdout.lines()
+    expect lines[0] == "| Round 1 begins. Shares and sums wrap around at 999999999999999989."
+    expect lines[2]
+      == "| phone 2 played 45, and collector x gets 45 + 817415517297622852 x: "
+        + "817415517297622897, 634831034595245760, 452246551892868623"
+    expect lines.has(
+      "| tick 60  analyst fixes the panel: collectors 1-3, with phones 1-3 on every roster"
+    )
+    expect lines.has("| tick 62  collector 1 -> analyst: sum 986692951582225827 for phones 1-3")
+    expect lines.has(
+      "| tick 100  analyst weighs the sums: "
+        + "3 * 986692951582225827 - 1 * 960078854746677339 = 2 * 82"
+    )
+  })
+}
