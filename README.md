@@ -162,7 +162,8 @@ none, and without one "the panel" is all the collectors.
   of how much can be learned from those together with the collectors' sums.
 - They don't say that any message is sent or arrives, so they'd allow every round to be abandoned.
 - They take the simulator's word for the time, for when a collector is down, for which stream of the
-  seed is the masks' own, and that it applies the faults that it was given.
+  seed is the masks' own, and that it applies the faults that it was given. Ticks 60 and 95 are the
+  code's own constants.
 - They don't rule out a panic. Indexes and arithmetic that aren't proved safe are checked at run
   time, and so is that a round has a count for each phone.
 

@@ -176,6 +176,7 @@ spec fn names_missed(exclusion: Exclusion, nodes: Cluster) -> Bool {
 // This looks inside the collectors, which the analyst can't do.
 fn Simulation.exclusions(self) -> List<Exclusion> {
   claim are_exclusions(result, @nodes)
+  claim if @nodes.analyst.stage is :gave_up { result.is_empty() }
 
   var excluded = List<Exclusion>()
   for phone in 0..@nodes.setup.phones {
