@@ -1,7 +1,13 @@
 # Notes
 
 ## Open questions
-None.
+- Should a late collector join the panel if its roster lacks one of the contributors? The ticket
+  says that each late one joins, and that the contributors are the phones on all the final panel's
+  rosters. That would shorten the list after sums were asked for, against rule 3, and totals for
+  both lists would give away the missing phone's count. The analyst can't tell that no sum is out,
+  since one may be lost or on its way. Joining with the list unchanged would break rule 4. So for
+  now such a collector stays out, even if that costs the round, as in
+  `--counts 30,45,7,120 --quorum 2 --down c2:50-100 --down c3:30-70 --cut p4:c3`.
 
 ## Rules that must always hold
 K is the `--quorum`, or else the number of collectors. "With a quorum" means that K is smaller than
@@ -14,6 +20,7 @@ that. Without one, read "the panel" as all the collectors.
 4. A phone is counted if its shares reached the whole panel in time, and is excluded otherwise.
 5. Unless K collectors give up their shares, nobody can tell from the shares what a player played,
    or how that changed between rounds. So no mask is used twice, or worked out from another.
+6. No collector leaves a fixed panel, and none joins once the analyst has K sums.
 
 ## Other rules
 - A phone's shares go to the collectors, which are SPEC.md's "neighbors". Phones never talk to each
@@ -34,11 +41,18 @@ that. Without one, read "the panel" as all the collectors.
   rosters, counting those that arrive at that tick. It starts with all whose rosters it holds. While
   more than K remain and too few phones are on all their rosters, it leaves out the one with the
   shortest roster, or on a tie the highest-numbered. It tries no other panel.
-- Once the panel is fixed, or tick 95 has come without one, the analyst neither asks for rosters nor
-  takes them. It asks for no sums if the contributors are too few, and otherwise keeps asking the
-  panel's silent collectors even when it has K sums.
+- At each of ticks 65, 70, … 95 after the fixing, if the analyst has fewer than K sums, counting
+  those that arrive at that tick, every collector joins whose first roster has come since the fixing
+  and has all the contributors. One that was left out at the fixing stays out. The analyst then asks
+  the panel's silent collectors for their sums, and then, up to tick 90, for the rosters it lacks.
+- Once it has K sums, the analyst asks for no rosters, but keeps asking the panel's silent
+  collectors. If the contributors are too few, or tick 95 has come without a panel, it asks for
+  nothing more, and nobody joins.
+- The report speaks of the panel as it stands at the end. The trace shows it as it was fixed, and
+  then each joining, after its tick's arrivals and before its requests, in the collectors' order.
 - The report says that a phone "didn't reach" a collector even if its share came after closing. The
-  trace shows such a share as ignored, and likewise a roster that came too late for the panel.
+  trace shows such a share as ignored, and likewise a roster that came after the analyst gave up on
+  a panel. A roster that comes after the fixing isn't marked, even if it's a repeat or nobody joins.
 - The trace shows a message when it arrives or is lost, so not if the run ends before that.
 - An abandoned round isn't tried again. Each round has its own counts and shares, and a message from
   an earlier round is ignored.
