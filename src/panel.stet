@@ -2,7 +2,15 @@
 import ./protocol { Roster, Setup, is_increasing, phones_on_all }
 
 // The contributors are the phones that are on the rosters of all these collectors.
-pub data Panel { collectors: List<Size>, contributors: List<Size>, fixed_at: Int }
+pub data Panel {
+  collectors: List<Size>,
+  contributors: List<Size>,
+  fixed_at: Int,
+  left_out: List<Size>,          // those that weren't chosen, though their rosters were in
+  joinings: List<Joining> = [],  // those of the collectors that came later, as they joined
+}
+
+pub data Joining { collector: Size, tick: Int }
 
 // It has at least a quorum of those who gave rosters, and lists just the phones on all of theirs.
 // It only settles for too few phones if it can't spare another collector.
@@ -36,15 +44,16 @@ pub fn Panel.choose(rosters: [Roster?], setup: Setup, tick: Int) -> Panel? {
   }
 
   if collectors.size < setup.sums_needed() { return none }
+  var left_out = List<Size>()
   loop {
     invariant is_increasing(collectors) and collectors.size >= setup.sums_needed()
 
     contributors = phones_on_all(collectors.map(id => rosters[id]), setup.phones)
     if collectors.size == setup.sums_needed() or contributors.size >= setup.minimum {
-      return Panel { collectors, contributors, fixed_at: tick }
+      return Panel { collectors, contributors, fixed_at: tick, left_out }
     }
 
-    _ = collectors.remove(find_shortest(collectors, rosters))
+    left_out.push(collectors.remove(find_shortest(collectors, rosters)))
   }
 }
 
@@ -57,4 +66,26 @@ fn find_shortest(collectors: [Size], rosters: [Roster?]) -> Size {
   }
 
   shortest
+}
+
+// Adds each collector that can join. `rosters` is by collector.
+pub fn Panel.admit(edit self, rosters: [Roster?], tick: Int) {
+  var collectors = List<Size>()
+  for id, roster in rosters {
+    if @collectors.has(id) {
+      collectors.push(id)
+    } else if @can_take(id, roster) {
+      collectors.push(id)
+      @joinings.push(Joining { collector: id, tick })
+    }
+  }
+
+  @collectors = collectors
+}
+
+// The list can't be shortened to suit a newcomer. Sums for it may be out already, even if none has
+// arrived, and totals for two lists would give away the phones that are on just one.
+fn Panel.can_take(self, id: Size, roster: Roster?) -> Bool {
+  listed = roster else return false
+  not @left_out.has(id) and @contributors.all(phone => listed.has(phone))
 }

@@ -1,10 +1,15 @@
 // A roster is written as its phones' ids, and "-" is one that hasn't come. The minimum is 3.
 fn panel_for(written: Str, quorum: Size) -> (List<Size>, List<Size>)? {
-  rosters = written.words().list().map(word => read_roster(word))
-  setup = Setup { phones: 6, collectors: rosters.size, minimum: 3, quorum }
-  panel = try Panel.choose(rosters, setup, 60)
+  panel = try choose_from(written, quorum)
   (panel.collectors, panel.contributors)
 }
+
+fn choose_from(written: Str, quorum: Size) -> Panel? {
+  rosters = read_rosters(written)
+  Panel.choose(rosters, Setup { phones: 6, collectors: rosters.size, minimum: 3, quorum }, 60)
+}
+
+fn read_rosters(written: Str) -> List<Roster?> { written.words().map(word => read_roster(word)) }
 
 fn read_roster(word: Str) -> Roster? {
   if word == "-" { return none }
@@ -34,4 +39,25 @@ test "it leaves collectors out until there are enough phones, or just a quorum r
 
 test "it goes by the rosters' lengths, even if another panel would have had enough phones" {
   expect panel_for("012 0123 2345", 2) == ([1, 2], [2, 3])
+}
+
+test "every late collector joins, once and in order, and brings no phones of its own" {
+  var panel = choose_from("- 012 - 012 0123", 3) else panic("three rosters are in")
+  for tick in [70, 75] { panel.admit(read_rosters("012345 012 012 012 0123"), tick) }
+  expect panel.collectors == [0, 1, 2, 3, 4] and panel.contributors == [0, 1, 2]
+  expect panel.joinings == [Joining { collector: 0, tick: 70 }, Joining { collector: 2, tick: 70 }]
+}
+
+test "a late collector that lacks a contributor stays out, even if enough phones would be left" {
+  fixed = choose_from("0123 0123 -", 2) else panic("two rosters are in")
+  var panel = copy fixed
+  panel.admit(read_rosters("0123 0123 {each("012", "12345", "5")}"), 70)
+  expect panel == fixed
+}
+
+test "a collector that was left out stays out, even if it has every contributor" {
+  rosters = "0123 0124 0125 345 012"
+  var panel = choose_from(rosters, 3) else panic("every roster is in")
+  panel.admit(read_rosters(rosters), 70)
+  expect panel.collectors == [0, 1, 2] and panel.contributors == [0, 1, 2]
 }

@@ -324,12 +324,13 @@ fn model_panel(ended: RoundResult, setup: Setup, quorum: Int) -> Panel? {
     heard = heard_by(ended, tick, body => body is :roster(_))
     if heard.size < quorum { continue }
     var ranked = heard.sorted_by(id => (-who_reached(ended, setup, [id]).size, id))
+    var left_out = List<Size>()
     while ranked.size > quorum and who_reached(ended, setup, ranked).size < setup.minimum {
-      _ = ranked.pop()
+      left_out.push(ranked.remove(ranked.size - 1))
     }
 
     contributors = who_reached(ended, setup, ranked)
-    return Panel { collectors: ranked.sorted(), contributors, fixed_at: tick }
+    return Panel { collectors: ranked.sorted(), contributors, fixed_at: tick, left_out }
   }
 
   none
