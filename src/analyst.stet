@@ -1,5 +1,6 @@
 // The analyst's rules: ask each collector for its verdict, and add up the sums if they all agree.
-// With a quorum, it first gathers rosters and fixes a panel, and then asks just the panel.
+// With a quorum, it first gathers rosters and fixes a panel, and then asks just the panel. While
+// it's short of sums, late collectors can join that.
 import ./panel { Panel }
 import ./polynomial
 import ./protocol {
@@ -15,7 +16,7 @@ pub type Outcome =
   | no_quorum(unheard: List<Size>)
   | lists_differ  // Only a collector that breaks its rules can cause this.
 
-// How far the analyst has got with a panel. Only `gathering` ever changes.
+// How far the analyst has got with a panel. It only ever leaves `gathering`.
 pub type Stage =
   | needs_everyone  // No quorum was set, so there's no panel.
   | gathering
@@ -27,7 +28,7 @@ pub type Analyst {
   pub readonly round: Size,
   pub readonly setup: Setup,
   pub readonly stage: Stage,
-  pub readonly rosters: List<Roster?>,    // by collector, if they came while it was gathering
+  pub readonly rosters: List<Roster?>,    // by collector, unless they came after it gave up
   pub readonly verdicts: List<Verdict?>,  // by collector
 }
   claim @verdicts.size == @setup.collectors
@@ -35,8 +36,14 @@ pub type Analyst {
   claim (@stage is :needs_everyone) == (@setup.quorum is none)
   claim if @stage is :fixed(chosen) { chosen.is_drawn_from(@rosters, @setup) }
   claim if @stage is :gave_up { not @has_enough_rosters() }
-  // A panel is fixed once, and so is its list.
-  claim every method { old @stage is :gathering or @stage == old @stage }
+  // A panel is fixed once, and so is its list. No collector leaves it.
+  claim every method {
+    match old @stage {
+      :gathering => true
+      :fixed(was) => @stage is :fixed(now) and now.has_grown_from(was)
+      :needs_everyone | :gave_up => @stage == old @stage
+    }
+  }
   claim every method { @round == old @round and @setup == old @setup }
 
 pub spec fn Analyst.has_enough_rosters(self) -> Bool {
@@ -56,6 +63,8 @@ pub fn Analyst.new(round: Size, setup: Setup) -> Analyst {
 pub fn Analyst.panel(self) -> Panel? {
   if @stage is :fixed(chosen) { chosen } else { none }
 }
+
+pub fn Analyst.keeps_rosters(self) -> Bool { @stage is :gathering | :fixed(_) }
 
 // Whether a phone that missed this collector is excluded.
 pub fn Analyst.relies_on(self, id: Size) -> Bool {
@@ -83,15 +92,38 @@ pub fn Analyst.wake(edit self, tick: Int) -> List<Message> {
     }
   }
 
+  is_recruiting = @is_recruiting(tick)
+  if is_recruiting and edit @stage is :fixed(chosen) { chosen.admit(@rosters, tick) }
+
   body = @request(tick) else return []
-  @unheard().map(id => Message { round: @round, from: :analyst, to: :collector(id), body })
+  var outbox = @unheard().map(id => @message_to(id, body))
+  if is_recruiting and tick < last_panel_tick {
+    for id, roster in @rosters {
+      if roster is none { outbox.push(@message_to(id, :roster_request)) }
+    }
+  }
+
+  outbox
+}
+
+// Whether it wants more collectors on a panel that it has already fixed.
+fn Analyst.is_recruiting(self, tick: Int) -> Bool {
+  @stage is :fixed(chosen)
+    and chosen.fixed_at < tick <= last_panel_tick
+    and chosen.contributors.size >= @setup.minimum
+    and @verdicts.count(verdict => verdict?.sum is not none) < @setup.sums_needed()
+}
+
+fn Analyst.message_to(self, id: Size, take body: Body) -> Message {
+  Message { round: @round, from: :analyst, to: :collector(id), body }
 }
 
 pub spec fn Analyst.may_ask(self, body: Body) -> Bool {
   match @stage {
     :needs_everyone => body is :verdict_request
     :gathering => body is :roster_request
-    :fixed(chosen) => body is :sum_request(listed) and listed == chosen.contributors
+    :fixed(chosen) =>
+      body is :roster_request or (body is :sum_request(listed) and listed == chosen.contributors)
     :gave_up => false
   }
 }
@@ -116,11 +148,11 @@ pub fn Analyst.receive(edit self, message: Message) {
           and message.body is :verdict(_)))
   }
 
-  // Likewise for rosters, but only while it's gathering them.
+  // Likewise for rosters, but only with a quorum, and not once it has given up.
   claim every id, heard in @rosters {
     (heard is not none)
       == ((old @rosters)[id] is not none
-        or (@stage is :gathering
+        or (@stage is :gathering | :fixed(_)
           and message.round == @round
           and message.from == :collector(id)
           and message.body is :roster(_)))
@@ -132,7 +164,7 @@ pub fn Analyst.receive(edit self, message: Message) {
   }
 
   if message.body is :roster(roster) and message.from is :collector(id) and id < @rosters.size {
-    if @stage is :gathering and @rosters[id] is none { @rosters[id] = roster }
+    if @keeps_rosters() and @rosters[id] is none { @rosters[id] = roster }
   }
 }
 

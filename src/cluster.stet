@@ -219,12 +219,12 @@ pub fn Cluster.deliver(edit self, message: Message) -> Message? {
   none
 }
 
-// Whether this is a share for a collector that has closed, or a roster that's too late for the
-// panel.
+// Whether this is a share for a collector that has closed, or a roster for an analyst that has
+// given up.
 pub fn Cluster.is_too_late(self, message: Message) -> Bool {
   match (message.to, message.body) {
     (:collector(id), :share(_)) => @collectors[id].roster() is not none
-    (:analyst, :roster(_)) => @analyst.stage is not :gathering
+    (:analyst, :roster(_)) => not @analyst.keeps_rosters()
     else => false
   }
 }

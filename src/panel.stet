@@ -30,6 +30,14 @@ pub spec fn is_listed_by(collectors: [Size], phone: Size, rosters: [Roster?]) ->
   every id in collectors { rosters.get(id) is some(some(listed)) and listed.has(phone) }
 }
 
+// At most, some collectors have joined.
+pub spec fn Panel.has_grown_from(self, was: Panel) -> Bool {
+  @contributors == was.contributors
+    and @fixed_at == was.fixed_at
+    and @left_out == was.left_out
+    and every id in was.collectors { @collectors.has(id) }
+}
+
 // `rosters` is by collector. Returns none if fewer than a quorum of them are there.
 pub fn Panel.choose(rosters: [Roster?], setup: Setup, tick: Int) -> Panel? {
   claim (result is none) == (rosters.count(roster => roster is not none) < setup.sums_needed())

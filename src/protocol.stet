@@ -83,7 +83,7 @@ pub const asking_tick = 60   // The analyst starts to ask for verdicts.
 pub const round_ticks = 100  // The analyst publishes a total, or abandons the round.
 
 // With a quorum, it's the analyst that asks for rosters from the closing tick. It tries to fix a
-// panel from the asking tick until this one.
+// panel from the asking tick until this one, which is also the last at which a collector can join.
 pub const last_panel_tick = round_ticks - retry_ticks
 
 // A list of phones in this order names none twice.

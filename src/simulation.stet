@@ -17,7 +17,7 @@ pub fn Stream.rng(self, seed: Int) -> Rng { random.stream(seed, Int(self)) }
 pub data Exclusion { phone: Size, missed: List<Size> }
 
 // What became of a message. A share is too late if its collector has closed, and a roster if the
-// analyst has stopped gathering them.
+// analyst has given up on a panel.
 pub type Fate = delivered | too_late | lost(Loss)
 
 // A message arrived or was lost at this tick.

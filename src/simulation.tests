@@ -1,4 +1,5 @@
 import ./network { Link, Percent }
+import ./panel { Joining }
 import ./protocol { Body }
 import ./shares { Share, modulus }
 
@@ -330,10 +331,34 @@ fn model_panel(ended: RoundResult, setup: Setup, quorum: Int) -> Panel? {
     }
 
     contributors = who_reached(ended, setup, ranked)
-    return Panel { collectors: ranked.sorted(), contributors, fixed_at: tick, left_out }
+    fixed = Panel { collectors: ranked.sorted(), contributors, fixed_at: tick, left_out }
+    if contributors.size < setup.minimum { return fixed }
+    joinings = model_joinings(ended, quorum, fixed)
+    collectors = (ranked + joinings.map(joining => joining.collector)).sorted()
+    return Panel {
+      ..fixed,
+      collectors,
+      contributors: who_reached(ended, setup, collectors),
+      joinings,
+    }
   }
 
   none
+}
+
+fn model_joinings(ended: RoundResult, quorum: Int, fixed: Panel) -> List<Joining> {
+  var joinings = List<Joining>()
+  for tick in fixed.fixed_at + 5..=95 by 5 {
+    if heard_by(ended, tick, body => body is :verdict(_)).size >= quorum { break }
+    earlier = heard_by(ended, tick - 5, body => body is :roster(_))
+    for id in heard_by(ended, tick, body => body is :roster(_)) {
+      if not earlier.has(id) and fixed.contributors.all(phone => has_reached(ended, phone, id)) {
+        joinings.push(Joining { collector: id, tick })
+      }
+    }
+  }
+
+  joinings
 }
 
 fn expect_as_modeled(ended: RoundResult, setup: Setup, quorum: Int, minutes: [Minutes]) {
@@ -385,4 +410,41 @@ test "with a quorum, a round ends as the model says, under every kind of fault" 
   expect outcomes.count(outcome => outcome is :too_few(_)) >= 10
   expect outcomes.count(outcome => outcome is :no_verdict(_)) >= 10
   expect outcomes.count(outcome => outcome is :no_quorum(_)) >= 10
+}
+
+test "late collectors join as the model says, and a round's sums are still for one list" {
+  minutes: List<Minutes> = [1, 20, 300, 4000, 50_000]
+  var ticks = Set<Int>(), rescued = 0, kept_out = 0
+  for seed in 0..300 {
+    (quorum, collectors) = [(2, 3), (3, 5), (4, 7)][seed % 3]
+    setup = Setup { phones: 5, collectors, minimum: 3, quorum }
+
+    // Collector 0 is late, and half the time it misses a phone. Collector 1 gives no sum.
+    late = Outage { from: 30, until: 45 + seed % 47 }
+    staged = Map.of_pairs([(Size(0), late), (Size(1), Outage { from: 58, until: 100 })])
+    cuts: List<Link> = if seed % 2 == 0 { [Link { a: :phone(4), b: :collector(0) }] } else { [] }
+    faults = Faults { loss: 25, duplicates: 20, max_delay: 1 + seed % 7, cuts: Set.of(cuts) }
+    var simulation = Simulation.new(setup, faults, Risks { outages: 40, staged }, seed)
+    for _ in 0..2 {
+      ended = simulation.run_round(minutes, is_traced: true)
+      expect_as_modeled(ended, setup, quorum, minutes)
+      chosen = ended.panel else continue
+      for event in ended.events {
+        if event.message.round == ended.round and event.message.body is :verdict(verdict) {
+          expect verdict.contributors == chosen.contributors
+        }
+      }
+
+      for joining in chosen.joinings { ticks.add(joining.tick) }
+      if ended.outcome is :published(_, _) and not chosen.joinings.is_empty() { rescued += 1 }
+      if ended.outcome is :no_verdict(_)
+          and heard_by(ended, 95, body => body is :roster(_)).has(0)
+          and not chosen.collectors.has(0) {
+        kept_out += 1
+      }
+    }
+  }
+
+  // Collectors joined at each of the seven ticks, and some couldn't though they were needed.
+  expect ticks.size == 7 and rescued >= 10 and kept_out >= 10
 }

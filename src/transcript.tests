@@ -101,7 +101,7 @@ test "with a quorum, the panel is shown in its place, and the sums are shown to 
       if line.contains("from round") { continue }
       if line.contains("what's your sum") { expect at > fixed }
       if line.contains("roster of") and not line.contains("(lost") {
-        expect line.ends_with("(ignored: it's too late)") == (at > fixed)
+        expect not line.contains("ignored")
         if at > fixed { late += 1 }
       }
     }
@@ -114,4 +114,21 @@ test "with a quorum, the panel is shown in its place, and the sums are shown to 
   }
 
   expect published >= 10 and late >= 10
+}
+
+test "a roster is marked as too late just if the analyst has given up on a panel" {
+  setup = Setup { phones: 3, collectors: 3, minimum: 2, quorum: 2 }
+  var world = Simulation.new(setup, Faults { loss: 40, max_delay: 40 }, Risks {}, 1), marked = 0
+  for _ in 0..100 {
+    ended = world.run_round([30, 45, 7], is_traced: true)
+    for event in ended.events {
+      Event { tick, message, fate } = event
+      if message.round != ended.round or message.body is not :roster(_) { continue }
+      is_marked = event_line(event, ended.round).ends_with("(ignored: it's too late)")
+      expect is_marked == (ended.panel is none and tick > 95 and fate is not :lost(_))
+      if is_marked { marked += 1 }
+    }
+  }
+
+  expect marked >= 10
 }
