@@ -402,3 +402,164 @@ test "it prints the trace that README.md's worked example checks" with scenarios
     )
   })
 }
+
+test "a late collector joins the panel, and saves the round" with scenarios {
+  with_tool(() => {
+    arguments = "--counts 30,45,7 --quorum 2 --down c2:50-100 --down c3:30-70"
+    expect run_command(arguments) == CommandResult {
+      stdout: """
+        Round 1: 82 minutes from 3 of 3 phones
+          contributors: phones 1-3
+          panel: collectors 1-3
+          outage: collector 2, from tick 50 to 100
+          outage: collector 3, from tick 30 to 70
+        1 round: 1 published, 0 abandoned
+
+        """,
+    }
+  })
+}
+
+test "a collector can join at tick 95, in every round, and exclusions name it" with scenarios {
+  with_tool(() => {
+    faults = "--down c1:30-90 --down c3:61-100 --cut p2:c1 --cut p2:c2"
+    expect run_command("--counts 30,45,0,120 --counts 5,6,7,8 --quorum 2 {faults}")
+      == CommandResult {
+        stdout: """
+          Round 1: 150 minutes from 3 of 4 phones
+            contributors: phones 1, 3, 4
+            panel: collectors 1-3
+            excluded: phone 2 didn't reach collectors 1, 2
+            outage: collector 1, from tick 30 to 90
+            outage: collector 3, from tick 61 to 100
+          Round 2: 20 minutes from 3 of 4 phones
+            contributors: phones 1, 3, 4
+            panel: collectors 1-3
+            excluded: phone 2 didn't reach collectors 1, 2
+            outage: collector 1, from tick 30 to 90
+            outage: collector 3, from tick 61 to 100
+          2 rounds: 2 published, 0 abandoned
+
+          """,
+      }
+  })
+}
+
+test "a collector that's back after tick 90 isn't asked for its roster" with scenarios {
+  with_tool(() => {
+    arguments = "--counts 30,45,7 --quorum 2 --down c2:50-100 --down c3:30-91"
+    expect run_command(arguments) == CommandResult {
+      stdout: """
+        Round 1: abandoned, no verdict from collector 2
+          panel: collectors 1, 2
+          outage: collector 2, from tick 50 to 100
+          outage: collector 3, from tick 30 to 91
+        1 round: 0 published, 1 abandoned
+
+        """,
+    }
+  })
+}
+
+test "nobody joins once the analyst has a quorum of sums" with scenarios {
+  with_tool(() => {
+    arguments = "--counts 30,45,7 --quorum 2 --down c2:50-70 --down c3:30-70"
+    expect run_command(arguments) == CommandResult {
+      stdout: """
+        Round 1: 82 minutes from 3 of 3 phones
+          contributors: phones 1-3
+          panel: collectors 1, 2
+          outage: collector 2, from tick 50 to 70
+          outage: collector 3, from tick 30 to 70
+        1 round: 1 published, 0 abandoned
+
+        """,
+    }
+  })
+}
+
+test "all whose rosters have come join, even if fewer would do" with scenarios {
+  with_tool(() => {
+    faults = "--down c1:20-65 --down c3:45-100 --down c5:41-66 --down c7:30-80"
+    expect run_command("--counts 30,999999999,7 --collectors 7 --quorum 4 {faults}")
+      == CommandResult {
+        stdout: """
+          Round 1: 1,000,000,036 minutes from 3 of 3 phones
+            contributors: phones 1-3
+            panel: collectors 1-6
+            outage: collector 1, from tick 20 to 65
+            outage: collector 3, from tick 45 to 100
+            outage: collector 5, from tick 41 to 66
+            outage: collector 7, from tick 30 to 80
+          1 round: 1 published, 0 abandoned
+
+          """,
+      }
+  })
+}
+
+test "a round that's still short of sums names the final panel's silent ones" with scenarios {
+  with_tool(() => {
+    faults = "--down c2:50-100 --down c3:50-100 --down c4:30-70 --cut c5:analyst"
+    expect run_command("--counts 30,45,7 --collectors 5 --quorum 3 {faults}") == CommandResult {
+      stdout: """
+        Round 1: abandoned, no verdict from collectors 2, 3
+          panel: collectors 1-4
+          outage: collector 2, from tick 50 to 100
+          outage: collector 3, from tick 50 to 100
+          outage: collector 4, from tick 30 to 70
+        1 round: 0 published, 1 abandoned
+
+        """,
+    }
+  })
+}
+
+test "a round that's below the minimum at the fixing stays abandoned" with scenarios {
+  with_tool(() => {
+    arguments = "--counts 30,45,7 --quorum 2 --down c3:30-70 --cut p1:c1"
+    expect run_command(arguments) == CommandResult {
+      stdout: """
+        Round 1: abandoned, below the minimum of 3: 2 of 3 phones reached the whole panel
+          panel: collectors 1, 2
+          excluded: phone 1 didn't reach collector 1
+          outage: collector 3, from tick 30 to 70
+        1 round: 0 published, 1 abandoned
+
+        """,
+    }
+  })
+}
+
+test "a late collector that lacks a contributor can't save the round" with scenarios {
+  with_tool(() => {
+    arguments = "--counts 30,45,7,120 --quorum 2 --down c2:50-100 --down c3:30-70 --cut p4:c3"
+    expect run_command(arguments) == CommandResult {
+      stdout: """
+        Round 1: abandoned, no verdict from collector 2
+          panel: collectors 1, 2
+          outage: collector 2, from tick 50 to 100
+          outage: collector 3, from tick 30 to 70
+        1 round: 0 published, 1 abandoned
+
+        """,
+    }
+  })
+}
+
+test "a late collector that lacks a contributor doesn't spoil the round" with scenarios {
+  with_tool(() => {
+    arguments = "--counts 30,45,7,120 --quorum 2 --down c2:50-90 --down c3:30-70 --cut p4:c3"
+    expect run_command(arguments) == CommandResult {
+      stdout: """
+        Round 1: 202 minutes from 4 of 4 phones
+          contributors: phones 1-4
+          panel: collectors 1, 2
+          outage: collector 2, from tick 50 to 90
+          outage: collector 3, from tick 30 to 70
+        1 round: 1 published, 0 abandoned
+
+        """,
+    }
+  })
+}
