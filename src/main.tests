@@ -563,3 +563,19 @@ test "a late collector that lacks a contributor doesn't spoil the round" with sc
     }
   })
 }
+
+test "the trace shows the panel as it was fixed, the late roster, and the joining" with scenarios {
+  with_tool(() => {
+    arguments = "--counts 30,45,7 --quorum 2 --down c2:50-100 --down c3:30-70 --trace"
+    printed = run_command(arguments).stdout
+    expect printed.contains("| tick 60  analyst fixes the panel: collectors 1, 2, with phones 1-3")
+    joining = """
+      | tick 72  collector 3 -> analyst: roster of phones 1-3
+      | tick 75  collector 3 joins the panel
+      | tick 76  analyst -> collector 2: what's your sum for phones 1-3? (lost: collector 2 is down)
+      | tick 76  analyst -> collector 3: what's your sum for phones 1-3?
+
+      """
+    expect printed.contains(joining)
+  })
+}

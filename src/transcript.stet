@@ -1,6 +1,6 @@
 // Shows a round from above, with the secrets that no one node sees. Each line begins with a bar.
 import ./network { Loss }
-import ./panel { Panel }
+import ./panel { Joining, Panel }
 import ./phone { Phone }
 import ./polynomial { prime }
 import ./protocol { Body, Message, Node, Setup, round_ticks }
@@ -33,7 +33,12 @@ fn quorum_lines(
 ) -> List<Text> {
   var steps = ended.events.map(event => event_line(event, ended.round))
   if ended.panel is some(chosen) {
-    steps.insert(events_before(chosen, ended), panel_line(chosen))
+    // The last line goes in first, so that the places of the earlier ones don't move.
+    for joining in reverse chosen.joinings {
+      steps.insert(events_before_waking(joining.tick, ended), joining_line(joining))
+    }
+
+    steps.insert(events_before_waking(chosen.fixed_at, ended), fixing_line(chosen))
   }
 
   if ended.outcome is :published(_, total) {
@@ -55,19 +60,25 @@ fn polynomial_line(sender: Phone, minutes: Minutes) -> Text {
   "| phone {sender.id + 1} played {minutes}, and collector x gets {formula}: {parts}"
 }
 
-// The panel is fixed after its tick's arrivals, and before any request for a sum can be lost.
-fn events_before(chosen: Panel, ended: RoundResult) -> Size {
+// The analyst wakes after a tick's arrivals, and before any request that it then sends can be lost.
+// One that finds its collector down has arrived, and so was sent at an earlier tick.
+fn events_before_waking(tick: Int, ended: RoundResult) -> Size {
   first_after = ended.events.find_where(event => {
-    is_request = event.message.round == ended.round and event.message.body is :sum_request(_)
-    is_request or event.tick > chosen.fixed_at
+    is_just_sent = event.message.from is :analyst and event.fate is :lost(:by_chance | :link_cut)
+    event.tick > tick or (event.tick == tick and is_just_sent)
   })
 
   first_after else ended.events.size
 }
 
-fn panel_line(chosen: Panel) -> Text {
-  "| tick {chosen.fixed_at}  analyst fixes the panel: {numbered("collector", chosen.collectors)}, "
+fn fixing_line(chosen: Panel) -> Text {
+  original = chosen.collectors.filter(id => not chosen.joinings.any(late => late.collector == id))
+  "| tick {chosen.fixed_at}  analyst fixes the panel: {numbered("collector", original)}, "
     + "with {numbered("phone", chosen.contributors)} on every roster"
+}
+
+fn joining_line(joining: Joining) -> Text {
+  "| tick {joining.tick}  collector {joining.collector + 1} joins the panel"
 }
 
 // By collector.

@@ -132,3 +132,30 @@ test "a roster is marked as too late just if the analyst has given up on a panel
 
   expect marked >= 10
 }
+
+test "a joining is shown after its tick's arrivals, and before its collector is asked for a sum" {
+  minutes: List<Minutes> = [30, 45, 7]
+  setup = Setup { phones: 3, collectors: 7, minimum: 2, quorum: 4 }
+  faults = Faults { loss: 35, duplicates: 20, max_delay: 12 }
+  var world = Simulation.new(setup, faults, Risks { outages: 30 }, 1), shown = 0
+  for _ in 0..100 {
+    ended = world.run_round(minutes, is_traced: true)
+    lines = round_lines(ended, minutes, world.nodes.phones, setup)
+    joinings = ended.panel?.joinings else continue
+    expect lines.filter(line => line.contains("joins")) == joinings.map(joining_line)
+    for joining in joinings {
+      place = lines.find(joining_line(joining)) else panic("it's shown")
+      for at, line in lines {
+        is_asked = line.contains("collector {joining.collector + 1}: what's your sum")
+        if is_asked and not line.contains("from round") { expect at > place }
+        if line.starts_with("| tick {joining.tick} ") and line.contains("->") {
+          expect (at > place) == (line.contains("analyst ->") and line.ends_with("(lost)"))
+        }
+      }
+
+      shown += 1
+    }
+  }
+
+  expect shown >= 50
+}
