@@ -44,10 +44,18 @@ pub type Analyst {
       :needs_everyone | :gave_up => @stage == old @stage
     }
   }
+  // Nobody joins once it has a quorum of sums.
+  claim every method {
+    if old @stage is :fixed(_) and (old self).has_enough_sums() { @stage == old @stage }
+  }
   claim every method { @round == old @round and @setup == old @setup }
 
 pub spec fn Analyst.has_enough_rosters(self) -> Bool {
   @rosters.count(roster => roster is not none) >= @setup.sums_needed()
+}
+
+pub spec fn Analyst.has_enough_sums(self) -> Bool {
+  @sums().count(sum => sum is not none) >= @setup.sums_needed()
 }
 
 pub fn Analyst.new(round: Size, setup: Setup) -> Analyst {
@@ -82,6 +90,20 @@ pub fn Analyst.wake(edit self, tick: Int) -> List<Message> {
   claim if old @stage is :gathering {
     (@stage is :fixed(_)) == (tick >= asking_tick and @has_enough_rosters())
       and (@stage is :gave_up) == (tick >= last_panel_tick and not @has_enough_rosters())
+  }
+
+  claim if old @stage is :gathering and @stage is :fixed(chosen) {
+    chosen.is_newly_fixed(@rosters, tick)
+  }
+
+  // While a panel with enough phones is short of sums, just those that may join it do.
+  claim if old @stage is :fixed(was) {
+    is_open = was.fixed_at < tick <= last_panel_tick
+      and was.contributors.size >= @setup.minimum
+      and not @has_enough_sums()
+    every id: Size {
+      @relies_on(id) == (was.collectors.has(id) or (is_open and was.may_gain(id, @rosters)))
+    }
   }
 
   if @stage is :gathering and tick >= asking_tick {

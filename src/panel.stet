@@ -13,12 +13,14 @@ pub data Panel {
 pub data Joining { collector: Size, tick: Int }
 
 // It has at least a quorum of those who gave rosters, and lists just the phones on all of theirs.
-// It only settles for too few phones if it can't spare another collector.
+// It only settles for too few phones if it can't spare another collector, and none that it left out
+// is back on it.
 pub spec fn Panel.is_drawn_from(self, rosters: [Roster?], setup: Setup) -> Bool {
   is_increasing(@collectors)
     and @collectors.size >= setup.sums_needed()
     and (@collectors.size == setup.sums_needed() or @contributors.size >= setup.minimum)
     and (every id in @collectors { rosters.get(id) is some(some(_)) })
+    and (every id in @left_out { not @collectors.has(id) })
     and is_increasing(@contributors)
     and every phone: Size {
       @contributors.has(phone)
@@ -30,18 +32,34 @@ pub spec fn is_listed_by(collectors: [Size], phone: Size, rosters: [Roster?]) ->
   every id in collectors { rosters.get(id) is some(some(listed)) and listed.has(phone) }
 }
 
+// It was fixed at this tick, and has left out just the others whose rosters are in.
+pub spec fn Panel.is_newly_fixed(self, rosters: [Roster?], tick: Int) -> Bool {
+  @fixed_at == tick and every id, roster in rosters {
+    @left_out.has(id) == (roster is not none and not @collectors.has(id))
+  }
+}
+
 // At most, some collectors have joined.
 pub spec fn Panel.has_grown_from(self, was: Panel) -> Bool {
   @contributors == was.contributors
     and @fixed_at == was.fixed_at
     and @left_out == was.left_out
+    and @collectors.size >= was.collectors.size
     and every id in was.collectors { @collectors.has(id) }
+}
+
+// This collector wasn't left out, and has given a roster with every contributor on it.
+pub spec fn Panel.may_gain(self, id: Size, rosters: [Roster?]) -> Bool {
+  not @left_out.has(id)
+    and rosters.get(id) is some(some(listed))
+    and every phone in @contributors { listed.has(phone) }
 }
 
 // `rosters` is by collector. Returns none if fewer than a quorum of them are there.
 pub fn Panel.choose(rosters: [Roster?], setup: Setup, tick: Int) -> Panel? {
   claim (result is none) == (rosters.count(roster => roster is not none) < setup.sums_needed())
   claim if result is some(chosen) { chosen.is_drawn_from(rosters, setup) }
+  claim if result is some(chosen) { chosen.is_newly_fixed(rosters, tick) }
 
   var collectors = List<Size>()
   for id, roster in rosters {
@@ -78,17 +96,17 @@ fn find_shortest(collectors: [Size], rosters: [Roster?]) -> Size {
 
 // Adds each collector that can join. `rosters` is by collector.
 pub fn Panel.admit(edit self, rosters: [Roster?], tick: Int) {
-  var collectors = List<Size>()
-  for id, roster in rosters {
-    if @collectors.has(id) {
-      collectors.push(id)
-    } else if @can_take(id, roster) {
-      collectors.push(id)
-      @joinings.push(Joining { collector: id, tick })
-    }
+  proved require is_increasing(@collectors)
+  claim @has_grown_from(old self) and is_increasing(@collectors)
+  claim every id: Size {
+    @collectors.has(id) == ((old @collectors).has(id) or (old self).may_gain(id, rosters))
   }
 
-  @collectors = collectors
+  for id, roster in rosters {
+    if @collectors.has(id) or not @can_take(id, roster) { continue }
+    @collectors.insert(@collectors.find_where(other => other > id) else @collectors.size, id)
+    @joinings.push(Joining { collector: id, tick })
+  }
 }
 
 // The list can't be shortened to suit a newcomer. Sums for it may be out already, even if none has
