@@ -74,6 +74,7 @@ proof fn lists_who_reached_all(cluster: Cluster, id: Int) {
 
   if cluster.collectors[id].verdict is some(verdict) {
     if cluster.setup.quorum is none {
+      // It agreed the list from every collector's true roster.
       prove cluster.reached_all(verdict.contributors)
     } else {
       lists_who_reached_panel(cluster, verdict.contributors)
