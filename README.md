@@ -59,7 +59,8 @@ a quorum" means that it's fewer, which allows at most 7 collectors. A round then
    all whose rosters it has. While more than K remain and too few phones are on all their rosters,
    it leaves out the one with the shortest roster, or on a tie the highest-numbered.
 3. It asks the panel for their sums for the phones on all their rosters, unless those are too few.
-4. At tick 100 it publishes the total if it has at least K sums.
+4. While it has fewer than K sums, late collectors can join the panel. See "Joining late" below.
+5. At tick 100 it publishes the total if it has at least K sums.
 
 With 30 phones and `--outages 10`, three collectors lose 154 of 2,000 rounds. With `--quorum 2`,
 they lose none of those 2,000.
@@ -120,6 +121,32 @@ Check it by hand, or with a calculator that keeps every digit, such as `bc` or P
 - The total: the weighed sums come to 2000000000000000142. Take away the prime twice, and 164 is
   left, which is `2 * 82`.
 
+### Joining late
+
+At each of ticks 65, 70, … 95 after the fixing, if the analyst still has fewer than K sums, the
+collectors whose first rosters have come since the fixing join the panel. It then asks the panel's
+silent collectors for their sums and, up to tick 90, asks again for the rosters that it lacks. The
+report speaks of the panel as it stands at the end.
+
+    $ tmp/main --counts 30,45,7 --quorum 2 --down c2:50-100 --down c3:30-70 --trace
+    ...
+    | tick 60  analyst fixes the panel: collectors 1, 2, with phones 1-3 on every roster
+    ...
+    | tick 72  collector 3 -> analyst: roster of phones 1-3
+    | tick 75  collector 3 joins the panel
+    ...
+    Round 1: 82 minutes from 3 of 3 phones
+      contributors: phones 1-3
+      panel: collectors 1-3
+      outage: collector 2, from tick 50 to 100
+      outage: collector 3, from tick 30 to 70
+    1 round: 1 published, 0 abandoned
+
+Nobody joins if the contributors are too few, and a collector that was left out at the fixing stays
+out. So does one whose roster lacks a contributor, even if that costs the round. It can't add up the
+panel's list, and the list can't be shortened for it, since sums for the longer one may already be
+out. Totals for phones 1-4 and for phones 1-3 would give away phone 4's count.
+
 ## What's proved
 
 These hold for any number of phones, collectors and rounds, however messages are lost, repeated,
@@ -134,6 +161,9 @@ none, and without one "the panel" is all the collectors.
 - A panel has at least K collectors, all of whose rosters the analyst has, and just K if its phones
   are too few. It's fixed once, the first time from tick 60 that the analyst wakes with K rosters.
   The analyst gives up if it wakes at or after tick 95 with fewer.
+- No collector leaves a fixed panel, its list never changes, and none joins once the analyst has K
+  sums. When it wakes with fewer, after the fixing and by tick 95, a panel with enough phones gains
+  just those that weren't left out and have given it a roster with every contributor.
 - The contributors are just the phones from which the whole panel took a share. A collector takes
   one from every phone whose share for that round reaches it while it's up and hasn't closed, and it
   closes the first time that it wakes at or after the closing tick.
@@ -174,13 +204,16 @@ none, and without one "the panel" is all the collectors.
   only its trace and outages.
 - Which collectors a panel leaves out, that it stops once there are enough phones, and that a round
   gets through whichever collectors are lost, so long as K are left.
+- When, and in what order, the analyst asks for sums and rosters after the fixing, and that a late
+  collector's sum saves a round.
 - That the shares which any two of three collectors hold are evenly spread without a quorum, as are
   any two of five's with a quorum of 3. That shares show no pattern across phones, rounds or seeds,
   and, without a quorum, that they don't follow the invented counts.
 - Reading the options and their defaults, when and how often each fault happens, and that `--down`
   leaves the seed's dropouts and other outages alone.
 - The words and numbers of the printed report and trace, and that the trace marks each share or
-  roster that came too late and each message from an earlier round.
+  roster that came too late and each message from an earlier round, and shows each joining in its
+  place.
 
 ## What the model leaves out
 
