@@ -1,0 +1,42 @@
+# Reviews
+
+## 2027-01-08, after late collectors were added
+No bug found.
+
+### What was tried
+- 20,000 random command lines of four rounds each, with 2 to 7 collectors, with and without a quorum,
+  and with every kind of fault. A separate model, written for this review, read each trace and
+  checked the shares, sums, panel, joinings and report. All agreed, including 3,885 joinings, and
+  `--trace` never changed a report.
+- The given cases, and README.md's examples and its figures for 2,000 rounds.
+- About 45 odd or extreme command lines, and a full output device. None panicked.
+- Size. A million phones took 3 s, or 6 s with 4 of 7 collectors, or 30 s with heavy faults as well.
+  2,000 collectors took 4 s, 300 collectors with 10,000 phones 14 s, and 200,000 rounds 1 s. A run
+  that fills the machine's memory gradually wasn't tried.
+
+### For the owner to decide
+1. **A late collector that lacks a contributor doesn't join, though the ticket says each one does.**
+   This is NOTES.md's open question, and it happened in 1,184 of the 80,000 random rounds. The
+   example there would be abandoned even if collector 3 joined, since collector 1 has already given
+   its sum. Here the choice matters:
+   `--counts 30,45,7,120 --quorum 2 --down c1:61-80 --down c2:50-100 --down c3:30-70 --cut p4:c3`.
+   By the ticket, collector 3 joins at tick 75, when no sum is out, and the total is 82 minutes from
+   3 of 4 phones. The program prints "abandoned, no verdict from collector 2". The trace shows
+   collector 3's roster arriving, and neither it nor the report says why it stays out.
+2. **A round can be abandoned though K collectors are up throughout, or though some K have enough
+   phones.** The tickets ask for both, but a student who's told that any two will do may not expect it.
+   - `--counts 30,45,7,120 --quorum 2 --down c1:50-100 --cut p1:c3 --cut p2:c3` has no verdict from
+     collector 1. Collector 3 was left out, having only two phones.
+   - `--counts 30,45,7,120,9 --quorum 2 --cut p1:c1 --cut p2:c1 --cut p1:c2 --cut p2:c2 --cut p3:c3`
+     is below the minimum with collectors 1 and 3, though 1 and 2 share three phones.
+3. **An abandoned round's total can still reach the analyst, even at tick 100 itself.** In
+   `--counts 30,45,7 --counts 30,45,7 --quorum 2 --delay 3 --down c2:50-100 --down c3:61-95 --seed 2 --trace`,
+   round 1's second sum arrives at tick 100. That counts as tick 0 of round 2, so it's ignored, though
+   at every other tick the analyst counts that tick's arrivals first. The two sums give 82.
+
+These gaps are as README.md says, and the owner has already settled the first two:
+- Two rounds can give away one player's figure. `--counts 30,45,7,120 --counts 30,45,7,120
+  --dropouts 20 --seed 3` prints 82 and then 202, so phone 4 played 120.
+- The seed gives away the masks. With `--quorum 2`, each share for `--counts 30,45,7`, less the same
+  share for `--counts 0,0,0`, is that phone's count.
+- Phones that played nothing count toward the minimum, so `--counts 0,0,120` publishes 120.
