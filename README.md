@@ -150,51 +150,70 @@ out. Totals for phones 1-4 and for phones 1-3 would give away phone 4's count.
 ## What's proved
 
 These hold for any number of phones, collectors and rounds, however messages are lost, repeated,
-reordered or held over to a later round, and whenever each node wakes. They hold with any quorum or
-none, and without one "the panel" is all the collectors.
+reordered or held over to a later round, and whenever each node takes its turn. Without a quorum,
+"the panel" is all the collectors. A collector's "verdict" is its answer to the analyst: a list of
+phones with their sum, or with no sum if they're too few.
+
+Totals:
 
 - A published total is exactly the sum of what its listed contributors played, whichever sums it
   came from. None is listed twice.
 - No total is published, and no collector sends a sum, for a group below the minimum size.
 - All the sums that are sent in a round, by all the collectors, are for one list. A collector never
   sends two different lists, or two different sums, in one round.
-- A panel has at least K collectors, all of whose rosters the analyst has, and just K if its phones
-  are too few. It's fixed once, the first time from tick 60 that the analyst wakes with K rosters.
-  The analyst gives up if it wakes at or after tick 95 with fewer.
-- No collector leaves a fixed panel, its list never changes, and none joins once the analyst has K
-  sums. When it wakes with fewer, after the fixing and by tick 95, a panel with enough phones gains
-  just those that weren't left out and have given it a roster with every contributor.
-- The contributors are just the phones from which the whole panel took a share. A collector takes
-  one from every phone whose share for that round reaches it while it's up and hasn't closed, and it
-  closes the first time that it wakes at or after the closing tick.
-- The excluded phones are just the others, each with just the panel's collectors that it missed. If
-  the analyst gave up on a panel, none is excluded.
-- A round is only abandoned if the contributors are too few, or the analyst has fewer verdicts than
-  it needs, or with a quorum fewer rosters. In those last two cases, it names just the panel's
-  collectors whose verdicts it lacks, or just the collectors whose rosters it lacks.
+
+Who is counted, and why a round is abandoned:
+
+- A collector takes every share for the round that reaches it while it's up and hasn't closed. It
+  closes at its first turn from tick 40.
+- The contributors are exactly the phones from which the whole panel took a share.
+- Every other phone is excluded, along with which of the panel's collectors it missed. A round that
+  ends in "no quorum" excludes nobody.
+- A round is only abandoned if the contributors are too few, or the analyst is short of verdicts,
+  or with a quorum it's short of rosters. When it's short, it names exactly the collectors that owe
+  it one.
+
+The panel, with a quorum:
+
+- It's fixed once, at the analyst's first turn from tick 60 with at least K rosters. The analyst
+  gives up if it still has fewer at tick 95.
+- It has at least K collectors, and the analyst has all their rosters. It only settles for too few
+  phones if it's down to K collectors.
+- Once it's fixed, no collector leaves it, and its list of contributors never changes.
+- Collectors join it only at the analyst's later turns up to tick 95, while it has enough phones and
+  the analyst has fewer than K sums. At such a turn, a collector joins exactly if it wasn't left out
+  at the fixing, and the analyst has a roster from it with every contributor.
+
+Hiding each count:
+
 - A phone sends each collector only that collector's share. No other node sends a share, and the
   analyst is only sent verdicts, and with a quorum rosters.
-- Without a quorum, all of a phone's shares but the last are masks. With one, it has K - 1 masks,
-  and its shares are as in the worked example. Each mask is a separate draw from the seed's
-  generator. No draw is used for two masks: not by one phone, by two phones or in two rounds.
+- A phone hides its count with random numbers, called masks. Without a quorum, they're all of its
+  shares but the last. With one, it has K - 1, and its shares are as in the worked example.
+- Within a run, each mask is a separate draw from the seed's generator. No draw is used for two
+  masks: not by one phone, by two phones or in two rounds.
 - Without a quorum, if any one of a phone's shares is withheld, the others fit every possible count
   equally well. With one, so do the shares of any group of fewer than K collectors.
-- Once the options are read, the command starts at most one simulation, with the minimum, phones,
-  collectors, quorum, faults and seed that they give. Each result that it reports comes from that
-  simulation, and is for that round's `--counts` if there are any.
+
+The command:
+
+- It starts at most one simulation, with the minimum, phones, collectors, quorum, faults and seed
+  that it read from the options. Each round that it reports comes from that simulation, and is for
+  that round's `--counts` if there are any.
 
 ## Where the proofs stop
 
 - They begin after the command line has been read, and end before a result is put into words.
+- They don't hide the counts from someone who knows or guesses the seed, since it gives the masks.
 - They take the generator on trust. Separate draws only hide a count if they're evenly spread and
   unrelated, both to each other and to the invented counts.
 - The proof that shares fit every count is about one phone's shares in one round. There's no proof
   of how much can be learned from those together with the collectors' sums.
 - They don't say that any message is sent or arrives, so they'd allow every round to be abandoned.
-- They take the simulator's word for the time, for when a collector is down, for which stream of the
-  seed is the masks' own, and that it applies the faults that it was given. Ticks 60 and 95 are the
-  code's own constants.
-- They don't rule out a panic. Indexes and arithmetic that aren't proved safe are checked at run
+- They take the simulator's word for the time, for when a collector is down, for keeping the masks'
+  random numbers apart from the others, and for applying the faults that it was given. They take
+  ticks 40, 60 and 95 from the code.
+- They don't rule out a crash. Indexes and arithmetic that aren't proved safe are checked at run
   time, and so is that a round has a count for each phone.
 
 ## What's only tested
@@ -202,18 +221,19 @@ none, and without one "the panel" is all the collectors.
 - That retries get rounds through, and that every phone is counted if nothing is lost or very late.
 - That nodes keep to the timetable, and that a round ends as a plain model says it should, given
   only its trace and outages.
-- Which collectors a panel leaves out, that it stops once there are enough phones, and that a round
-  gets through whichever collectors are lost, so long as K are left.
+- Which collectors a panel leaves out, and that it stops once there are enough phones.
+- That a round gets through whichever collectors are lost, so long as K are left and nothing else
+  goes wrong. With other faults too, K working collectors may not be enough: see "Joining late".
 - When, and in what order, the analyst asks for sums and rosters after the fixing, and that a late
   collector's sum saves a round.
 - That the shares which any two of three collectors hold are evenly spread without a quorum, as are
   any two of five's with a quorum of 3. That shares show no pattern across phones, rounds or seeds,
   and, without a quorum, that they don't follow the invented counts.
-- Reading the options and their defaults, when and how often each fault happens, and that `--down`
-  leaves the seed's dropouts and other outages alone.
-- The words and numbers of the printed report and trace, and that the trace marks each share or
-  roster that came too late and each message from an earlier round, and shows each joining in its
-  place.
+- Reading the options and their defaults, how many rounds are run, when and how often each fault
+  happens, and that `--down` leaves the seed's dropouts and other outages alone.
+- The words and numbers of the printed report and trace, and that the trace shows each joining in
+  its place. Also that it marks each share that came after closing, each roster that came after the
+  analyst gave up on a panel, and each message from an earlier round.
 
 ## What the model leaves out
 
