@@ -40,3 +40,36 @@ These gaps are as README.md says, and the owner has already settled the first tw
 - The seed gives away the masks. With `--quorum 2`, each share for `--counts 30,45,7`, less the same
   share for `--counts 0,0,0`, is that phone's count.
 - Phones that played nothing count toward the minimum, so `--counts 0,0,120` publishes 120.
+
+## 2027-01-08, a second look at the same code
+No bug found.
+
+### What was tried
+- Older builds. Without a quorum, 3,000 random command lines printed the same trace and report as
+  the builds from before each of the last two tickets, and as with a `--quorum` of all. Another
+  3,000, with `--down`, matched the build from before the last ticket.
+- With a quorum, and no chance loss or delay, 12,000 rounds against that build. Only a joining changed
+  a report. Joinings saved 256 rounds, lost none, and changed no total or list of contributors.
+- Changing one option. `--quorum`, `--down`, `--loss` and `--minimum` left the seed's counts,
+  dropouts and other outages alone.
+- All 161 ways to have K or more sums with a quorum, with the largest count. Each trace's weights
+  are the ones from README.md's formula, and give the total.
+- What K - 1 collectors and the analyst can work out together from their shares and sums, which
+  isn't proved. In 3,000 faulty rounds, solving their equations gave at most one total, for the
+  listed phones, and never for fewer than the minimum. Guessing the seed was left aside.
+- No mask was repeated across 1,005 seeds, including negative ones and the largest. Loss, duplicates,
+  dropouts and outages each came as often as asked, at 1, 50, 99 and 100 percent.
+- Size. A trace of 100,000 phones with late collectors took 3 s and 1.2 GB. 50,000 `--counts`,
+  50,000 `--cut` or 1,000 `--down` options took about a second at most, and 20,000 rounds with
+  `--delay 1000000` took 6 s.
+- Filling memory gradually, under limits of 2 and 4 GB. It exits with 102, and the finished rounds
+  are printed whole. Filling the whole machine's memory still wasn't tried.
+- About 35 more odd command lines. None panicked.
+
+### For the owner to decide
+1. **A count with a thousands comma is read as two phones, though totals are printed that way.**
+   `--counts 1,200,45` publishes 246 minutes from 3 of 3 phones. If 1,200 and 45 were meant, the round
+   is below the minimum. Leading zeros pass too, so `--counts 1,000,000` publishes 1 minute.
+2. **If an option that takes one value is given twice, the last wins without a warning.** So
+   `--counts 30,45,7 --minimum 5 --minimum 2` publishes a total for three phones. Many commands work
+   this way, but here a second `--down` for one collector is refused.
