@@ -137,6 +137,10 @@ test "bad counts and cuts are refused" with scenarios {
   })
 }
 
+test "a count with thousands commas is refused" with scenarios {
+  with_tool(() => expect_refusal("--counts 1,000,000", "--counts"))
+}
+
 test "a trace shows the messages, and doesn't change the run" with scenarios {
   with_tool(() => {
     faults = "--rounds 2 --loss 30 --duplicates 20 --delay 9 --dropouts 20 --outages 30"
