@@ -152,6 +152,13 @@ pub Counts is FromText {
   misfit = "must be minutes from 0 to 999999999, as in 30,0,125"
 
   fn read(text: Str) -> Counts? {
+    // Nothing that was typed is overlooked: each part is exactly its count, in plain digits.
+    spec parts = text.split(',').remaining()
+    claim if result is some(counts) {
+      counts.minutes.size == parts.size
+        and every at, played in counts.minutes { parts[at].bytes == decimal(played) }
+    }
+
     var minutes = List<Minutes>()
     for number in text.split(',') { minutes.push(try Minutes.of(try number.to_int())) }
     if minutes.size > max_phones { none } else { Counts { minutes } }

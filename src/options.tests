@@ -32,6 +32,21 @@ test "counts and cuts are read as they were written" (counts: Counts, cut: Cut) 
   expect Cut.read("{cut}") == cut
 }
 
+test "a short text is read as counts just if that's how they're written, in any place" {
+  plain = Map.of(List.filled_by(10_000, played => Minutes(played)), played => ("{played}", played))
+  var words: List<Text> = [""]
+  for _ in 0..=4 {
+    for word in words {
+      played = plain.get(word)
+      expect Counts.read(word) == played.map(it => Counts { minutes: [it] })
+      expect Counts.read("{word},7") == played.map(it => Counts { minutes: [it, 7] })
+      expect Counts.read("7,{word}") == played.map(it => Counts { minutes: [7, it] })
+    }
+
+    words = words.flat_map(word => "019+-. _e".char_list().map(next => "{word}{next}"))
+  }
+}
+
 // The largest id is written as a number that is itself too large for an id.
 expect parse_id("72057594037927937") == 1 << 56
 
