@@ -40,6 +40,10 @@ choose the counts and the broken links. Add `--trace` to see each phone's shares
       excluded: phone 2 didn't reach collector 3
     1 round: 1 published, 0 abandoned
 
+In `--counts`, every comma starts another phone's count. So write 1200, though a total is printed as
+1,200. A count is digits alone, and doesn't begin with 0 unless it is 0. That refuses `1,000,000`,
+but `1,200,45` is three phones.
+
 To stage an outage, `--down c2:45-100` takes collector 2 down in every round, from tick 45 until
 it's back at tick 100, in place of its chance outage. You can give one for each collector.
 
@@ -197,13 +201,16 @@ Hiding each count:
 
 The command:
 
+- If it accepts a `--counts`, it reads one count from each part between the commas, and that part is
+  the count's own digits, with no sign or leading 0.
 - It starts at most one simulation, with the minimum, phones, collectors, quorum, faults and seed
   that it read from the options. Each round that it reports comes from that simulation, and is for
   that round's `--counts` if there are any.
 
 ## Where the proofs stop
 
-- They begin after the command line has been read, and end before a result is put into words.
+- Apart from reading a list of counts, they begin after the command line has been read. They end
+  before a result is put into words.
 - They don't hide the counts from someone who knows or guesses the seed, since it gives the masks.
 - They take the generator on trust. Separate draws only hide a count if they're evenly spread and
   unrelated, both to each other and to the invented counts.

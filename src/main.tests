@@ -141,6 +141,22 @@ test "a count with thousands commas is refused" with scenarios {
   with_tool(() => expect_refusal("--counts 1,000,000", "--counts"))
 }
 
+test "every comma starts another phone's count, as --help says" with scenarios {
+  with_tool(() => {
+    expect run_command("--help").stdout.contains("every comma starts another phone's count")
+    expect run_command("--counts 1,200,45 --counts 0,1000,0") == CommandResult {
+      stdout: """
+        Round 1: 246 minutes from 3 of 3 phones
+          contributors: phones 1-3
+        Round 2: 1,000 minutes from 3 of 3 phones
+          contributors: phones 1-3
+        2 rounds: 2 published, 0 abandoned
+
+        """,
+    }
+  })
+}
+
 test "a trace shows the messages, and doesn't change the run" with scenarios {
   with_tool(() => {
     faults = "--rounds 2 --loss 30 --duplicates 20 --delay 9 --dropouts 20 --outages 30"

@@ -17,7 +17,8 @@ pub type RoundCount = Int where it >= 1
 pub data Options {
   phones: PhoneCount?,  // how many phones take part, or else 8
   rounds: RoundCount?,  // how many rounds to run, or else 5
-  counts: List<Counts>,  // one round's minutes for each phone, in place of invented ones
+  // one round's minutes, in place of invented ones: every comma starts another phone's count
+  counts: List<Counts>,
   collectors: CollectorCount = 3,  // how many collectors share each count
   quorum: Int?,  // how many collectors' sums give the total: more than half, or else all
   minimum: GroupSize = 3,  // the fewest phones that a total may cover
@@ -149,7 +150,8 @@ pub Counts is Shown {
 }
 
 pub Counts is FromText {
-  misfit = "must be minutes from 0 to 999999999, as in 30,0,125"
+  misfit = "must be minutes from 0 to 999999999, as in 30,0,1250, "
+    + "with no sign, leading 0 or thousands comma"
 
   fn read(text: Str) -> Counts? {
     // Nothing that was typed is overlooked: each part is exactly its count, in plain digits.
@@ -160,9 +162,17 @@ pub Counts is FromText {
     }
 
     var minutes = List<Minutes>()
-    for number in text.split(',') { minutes.push(try Minutes.of(try number.to_int())) }
+    for number in text.split(',') { minutes.push(try parse_count(number)) }
     if minutes.size > max_phones { none } else { Counts { minutes } }
   }
+}
+
+// A leading 0 is refused, since it's the only sign of a thousands comma, as in 1,000.
+fn parse_count(digits: Str) -> Minutes? {
+  claim if result is some(played) { digits.bytes == decimal(played) } by { one_decimal(digits) }
+
+  if digits.size > 1 and digits[0] == '0' { return none }
+  Minutes.of(try digits.to_u64())
 }
 
 pub data Cut { link: Link }
