@@ -87,6 +87,14 @@ test "settings that would expose a player, or make no sense, are refused" with s
   })
 }
 
+test "a second --minimum or --quorum is refused" with scenarios {
+  with_tool(() => {
+    expect_refusal("--counts 30,45,7 --minimum 5 --minimum 2", "--minimum")
+    expect_refusal("--minimum x --minimum 5", "--minimum")
+    expect_refusal("--quorum 2 --counts 30,45,7 --quorum 2", "--quorum")
+  })
+}
+
 test "it totals the given counts, a round for each list" with scenarios {
   with_tool(() => {
     expect run_command("--counts 30,45,0,120 --counts 1,2,999999999,4 --cut p2:c3")
