@@ -95,6 +95,37 @@ test "a second --minimum or --quorum is refused" with scenarios {
   })
 }
 
+// The options come from --help, so that one which is added later is tried too.
+test "no option's value is replaced by a later one" with scenarios {
+  with_tool(() => {
+    var refused = 0
+    for line in run_command("--help").stdout.lines() {
+      [option, _value] = line.trim().cut_text("  ").0.words().list() else continue
+      if values_to_repeat(option) is some((first, second)) {
+        both = run_command("{option} {first} {option} {second}")
+        expect both.exit_code == 0
+        for value in [first, second] { expect both != run_command("{option} {value}") }
+      } else {
+        expect run_command("{option} 3").exit_code == 0
+        for earlier in ["{option} 2", "{option} 3", "{option} x", "{option}=2 --trace"] {
+          expect_refusal("{earlier} {option} 3", option)
+        }
+
+        refused += 1
+      }
+    }
+
+    expect refused >= 11
+  })
+}
+
+table values_to_repeat(option: Str) -> (Str, Str)? {
+  "--counts" => ("1,2,3", "4,5,6")
+  "--cut"    => ("p1:c1", "p2:c1")
+  "--down"   => ("c1:1-2", "c2:1-2")
+  else       => none
+}
+
 test "it totals the given counts, a round for each list" with scenarios {
   with_tool(() => {
     expect run_command("--counts 30,45,0,120 --counts 1,2,999999999,4 --cut p2:c3")
