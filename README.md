@@ -13,7 +13,9 @@ With `--quorum K`, any K collectors' sums are enough. See "Surviving lost collec
 ## Running it
 
 Build it with `stet build`, which writes tmp/main. `--help` lists the options. There are no faults
-unless you ask for them, and the same `--seed` repeats the same run.
+unless you ask for them, and the same `--seed` repeats the same run. Of the options that take a
+value, only `--counts`, `--cut` and `--down` can be repeated. Any other is refused the second time,
+even with the same value. A second `--trace` does nothing.
 
     $ tmp/main --rounds 2 --minimum 5 --loss 20 --delay 4 --dropouts 30 --outages 20 --seed 3
     Round 1: 524 minutes from 5 of 8 phones
@@ -236,6 +238,7 @@ The command:
 - That the shares which any two of three collectors hold are evenly spread without a quorum, as are
   any two of five's with a quorum of 3. That shares show no pattern across phones, rounds or seeds,
   and, without a quorum, that they don't follow the invented counts.
+- That no good count is refused, and that no option's value is replaced by a later one.
 - Reading the options and their defaults, how many rounds are run, when and how often each fault
   happens, and that `--down` leaves the seed's dropouts and other outages alone.
 - The words and numbers of the printed report and trace, and that the trace shows each joining in

@@ -56,7 +56,7 @@ fn run(chosen: Options) {
 }
 
 fn main() -> u8 {
-  chosen = cli.read<Options>("totals") catch e { return cli.report(e) }
+  chosen = cli.read<Options>("totals", reject_repeats: true) catch e { return cli.report(e) }
   if chosen.problem() is some(problem) { return cli.report(cli.invalid("totals", problem)) }
   run(chosen)
   0

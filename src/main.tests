@@ -100,6 +100,7 @@ test "no option's value is replaced by a later one" with scenarios {
   with_tool(() => {
     var refused = 0
     for line in run_command("--help").stdout.lines() {
+      if not line.starts_with("  --") { continue }
       [option, _value] = line.trim().cut_text("  ").0.words().list() else continue
       if values_to_repeat(option) is some((first, second)) {
         both = run_command("{option} {first} {option} {second}")
