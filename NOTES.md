@@ -1,17 +1,19 @@
 # Notes
 
-## Open questions
-- Should a late collector join the panel if its roster lacks one of the contributors? The ticket
-  says that each late one joins, and that the contributors are the phones on all the final panel's
-  rosters. That would shorten the list after sums were asked for, against rule 3, and totals for
-  both lists would give away the missing phone's count. The analyst can't tell that no sum is out,
-  since one may be lost or on its way. Joining with the list unchanged would break rule 4. So for
-  now such a collector stays out, even if that costs the round, as in
-  `--counts 30,45,7,120 --quorum 2 --down c2:50-100 --down c3:30-70 --cut p4:c3`.
+## Settled by the owner
+No question is open. K is the `--quorum`, or else the number of collectors.
+
+- A late collector that lacks a contributor stays out, even if that costs the round, since a round's
+  sums are for one list.
+- The analyst tries no other panel, and one left out at the fixing stays out. So a round can be
+  abandoned though K collectors are up, or another K had enough phones.
+- A sum has to arrive by tick 99. One that's due at tick 100 arrives in the next round's tick 0, and
+  is ignored.
+- A phone that played 0 minutes counts toward the minimum.
 
 ## Rules that must always hold
-K is the `--quorum`, or else the number of collectors. "With a quorum" means that K is smaller than
-that. Without one, read "the panel" as all the collectors.
+"With a quorum" means that K is smaller than the number of collectors. Without one, read "the panel"
+as all the collectors.
 
 1. A published total is exactly the sum of the minutes of the phones that it lists, each counted
    once, whichever K or more sums it came from.
@@ -21,6 +23,8 @@ that. Without one, read "the panel" as all the collectors.
 5. Unless K collectors give up their shares, nobody can tell from the shares what a player played,
    or how that changed between rounds. So no mask is used twice, or worked out from another.
 6. No collector leaves a fixed panel, and none joins once the analyst has K sums.
+7. No value on a command line is silently replaced by a later one.
+8. Every collector that the analyst turned away is named once, with its true reason, and no other is.
 
 ## Other rules
 - A phone's shares go to the collectors, which are SPEC.md's "neighbors". Phones never talk to each
@@ -40,11 +44,15 @@ that. Without one, read "the panel" as all the collectors.
 - With a quorum, the analyst fixes the panel at the first of ticks 60, 65, … 95 at which it holds K
   rosters, counting those that arrive at that tick. It starts with all whose rosters it holds. While
   more than K remain and too few phones are on all their rosters, it leaves out the one with the
-  shortest roster, or on a tie the highest-numbered. It tries no other panel.
+  shortest roster, or on a tie the highest-numbered.
 - At each of ticks 65, 70, … 95 after the fixing, if the analyst has fewer than K sums, counting
   those that arrive at that tick, every collector joins whose first roster has come since the fixing
-  and has all the contributors. One that was left out at the fixing stays out. The analyst then asks
-  the panel's silent collectors for their sums, and then, up to tick 90, for the rosters it lacks.
+  and has all the contributors. The analyst then asks the panel's silent collectors for their sums,
+  and then, up to tick 90, for the rosters it lacks.
+- A collector is turned away if it's left out at the fixing, or would have joined at one of those
+  later ticks had its roster held every contributor. The first is said to have "had a short roster"
+  even if that has every phone, as it can when all the phones together are below the minimum. The
+  second "came late", and its line names just the contributors that it lacked.
 - Once it has K sums, the analyst asks for no rosters, but keeps asking the panel's silent
   collectors. If the contributors are too few, or tick 95 has come without a panel, it asks for
   nothing more, and nobody joins.
