@@ -6,11 +6,14 @@ pub data Panel {
   collectors: List<Size>,
   contributors: List<Size>,
   fixed_at: Int,
-  left_out: List<Size>,          // those that weren't chosen, though their rosters were in
+  left_out: List<Shortfall?>,    // by collector, for those that were turned away
   joinings: List<Joining> = [],  // those of the collectors that came later, as they joined
 }
 
 pub data Joining { collector: Size, tick: Int }
+
+// Why a collector was turned away: at the fixing, or when it would otherwise have joined.
+pub type Shortfall = short_roster(phones: Size) | came_late(lacked: List<Size>)
 
 // It has at least a quorum of those who gave rosters, and lists just the phones on all of theirs.
 // It only settles for too few phones if it can't spare another collector, and none that it left out
@@ -20,7 +23,8 @@ pub spec fn Panel.is_drawn_from(self, rosters: [Roster?], setup: Setup) -> Bool 
     and @collectors.size >= setup.sums_needed()
     and (@collectors.size == setup.sums_needed() or @contributors.size >= setup.minimum)
     and (every id in @collectors { rosters.get(id) is some(some(_)) })
-    and (every id in @left_out { not @collectors.has(id) })
+    and @left_out.size == rosters.size
+    and (every id in @collectors { @left_out[id] is none })
     and is_increasing(@contributors)
     and every phone: Size {
       @contributors.has(phone)
@@ -35,22 +39,29 @@ pub spec fn is_listed_by(collectors: [Size], phone: Size, rosters: [Roster?]) ->
 // It was fixed at this tick, and has left out just the others whose rosters are in.
 pub spec fn Panel.is_newly_fixed(self, rosters: [Roster?], tick: Int) -> Bool {
   @fixed_at == tick and every id, roster in rosters {
-    @left_out.has(id) == (roster is not none and not @collectors.has(id))
+    @left_out_at_fixing(id) == (roster is not none and not @collectors.has(id))
   }
 }
 
-// At most, some collectors have joined.
+pub spec fn Panel.left_out_at_fixing(self, id: Int) -> Bool {
+  @left_out.get(id) is some(some(:short_roster(_)))
+}
+
+// At most, some late collectors have joined or been turned away.
 pub spec fn Panel.has_grown_from(self, was: Panel) -> Bool {
   @contributors == was.contributors
     and @fixed_at == was.fixed_at
-    and @left_out == was.left_out
+    and @left_out.size == was.left_out.size
+    and (every id, earlier in was.left_out {
+      @left_out[id] == earlier or (earlier is none and @left_out[id] is some(:came_late(_)))
+    })
     and @collectors.size >= was.collectors.size
     and every id in was.collectors { @collectors.has(id) }
 }
 
-// This collector wasn't left out, and has given a roster with every contributor on it.
+// This collector wasn't left out at the fixing, and has given a roster with every contributor.
 pub spec fn Panel.may_gain(self, id: Size, rosters: [Roster?]) -> Bool {
-  not @left_out.has(id)
+  not @left_out_at_fixing(id)
     and rosters.get(id) is some(some(listed))
     and every phone in @contributors { listed.has(phone) }
 }
@@ -70,7 +81,7 @@ pub fn Panel.choose(rosters: [Roster?], setup: Setup, tick: Int) -> Panel? {
   }
 
   if collectors.size < setup.sums_needed() { return none }
-  var left_out = List<Size>()
+  var left_out: List<Shortfall?> = List.filled(rosters.size, none)
   loop {
     invariant is_increasing(collectors) and collectors.size >= setup.sums_needed()
 
@@ -79,13 +90,14 @@ pub fn Panel.choose(rosters: [Roster?], setup: Setup, tick: Int) -> Panel? {
       return Panel { collectors, contributors, fixed_at: tick, left_out }
     }
 
-    left_out.push(collectors.remove(find_shortest(collectors, rosters)))
+    sizes = collectors.map(id => rosters[id]?.size else panic("its roster is in"))
+    shortest = find_shortest(sizes)
+    left_out[collectors.remove(shortest)] = :short_roster(sizes[shortest])
   }
 }
 
-// Which of these collectors has the shortest roster. On a tie, it's the last of them.
-fn find_shortest(collectors: [Size], rosters: [Roster?]) -> Size {
-  sizes = collectors.map(id => rosters[id]?.size else panic("its roster is in"))
+// Which of the rosters with these sizes is the shortest. On a tie, it's the last of them.
+fn find_shortest(sizes: [Int]) -> Size {
   var shortest: Size = 0
   for at, size in sizes {
     if size <= sizes[shortest] { shortest = at }
@@ -94,7 +106,7 @@ fn find_shortest(collectors: [Size], rosters: [Roster?]) -> Size {
   shortest
 }
 
-// Adds each collector that can join. `rosters` is by collector.
+// Each collector whose roster is new either joins or is turned away. `rosters` is by collector.
 pub fn Panel.admit(edit self, rosters: [Roster?], tick: Int) {
   proved require is_increasing(@collectors)
   claim @has_grown_from(old self) and is_increasing(@collectors)
@@ -103,15 +115,17 @@ pub fn Panel.admit(edit self, rosters: [Roster?], tick: Int) {
   }
 
   for id, roster in rosters {
-    if @collectors.has(id) or not @can_take(id, roster) { continue }
-    @collectors.insert(@collectors.find_where(other => other > id) else @collectors.size, id)
-    @joinings.push(Joining { collector: id, tick })
-  }
-}
+    listed = roster else continue
+    if @collectors.has(id) or @left_out[id] is not none { continue }
 
-// The list can't be shortened to suit a newcomer. Sums for it may be out already, even if none has
-// arrived, and totals for two lists would give away the phones that are on just one.
-fn Panel.can_take(self, id: Size, roster: Roster?) -> Bool {
-  listed = roster else return false
-  not @left_out.has(id) and @contributors.all(phone => listed.has(phone))
+    // The list can't be shortened to suit a newcomer. Sums for it may be out already, even if none
+    // has arrived, and totals for two lists would give away the phones that are on just one.
+    lacked = @contributors.filter(phone => not listed.has(phone))
+    if lacked.is_empty() {
+      @collectors.insert(@collectors.find_where(other => other > id) else @collectors.size, id)
+      @joinings.push(Joining { collector: id, tick })
+    } else {
+      @left_out[id] = :came_late(lacked)
+    }
+  }
 }

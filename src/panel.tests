@@ -51,8 +51,12 @@ test "every late collector joins, once and in order, and brings no phones of its
 test "a late collector that lacks a contributor stays out, even if enough phones would be left" {
   fixed = choose_from("0123 0123 -", 2) else panic("two rosters are in")
   var panel = copy fixed
-  panel.admit(read_rosters("0123 0123 {each("012", "12345", "5")}"), 70)
-  expect panel == fixed
+  cases: List<(Str, List<Size>)> = [("012", [3]), ("12345", [0]), ("5", [0, 1, 2, 3])]
+  (roster, lacked) = each(cases)
+  for tick in [70, 75] {
+    panel.admit(read_rosters("0123 0123 {roster}"), tick)
+    expect panel == Panel { ..fixed, left_out: [none, none, :came_late(lacked)] }
+  }
 }
 
 test "a collector that was left out stays out, even if it has every contributor" {
@@ -60,4 +64,11 @@ test "a collector that was left out stays out, even if it has every contributor"
   var panel = choose_from(rosters, 3) else panic("every roster is in")
   panel.admit(read_rosters(rosters), 70)
   expect panel.collectors == [0, 1, 2] and panel.contributors == [0, 1, 2]
+}
+
+test "those left out at the fixing keep that reason, with their rosters' sizes" {
+  rosters = "01 0123 - 0123 5 0123 0123"
+  var panel = choose_from(rosters, 4) else panic("six rosters are in")
+  panel.admit(read_rosters(rosters), 70)
+  expect panel.left_out == [:short_roster(2), none, none, none, :short_roster(1), none, none]
 }

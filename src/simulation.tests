@@ -1,5 +1,5 @@
 import ./network { Link, Percent }
-import ./panel { Joining }
+import ./panel { Joining, Shortfall }
 import ./protocol { Body }
 import ./shares { Share, modulus }
 
@@ -325,40 +325,37 @@ fn model_panel(ended: RoundResult, setup: Setup, quorum: Int) -> Panel? {
     heard = heard_by(ended, tick, body => body is :roster(_))
     if heard.size < quorum { continue }
     var ranked = heard.sorted_by(id => (-who_reached(ended, setup, [id]).size, id))
-    var left_out = List<Size>()
+    var left_out: List<Shortfall?> = List.filled(setup.collectors, none)
     while ranked.size > quorum and who_reached(ended, setup, ranked).size < setup.minimum {
-      left_out.push(ranked.remove(ranked.size - 1))
+      last = ranked.remove(ranked.size - 1)
+      left_out[last] = :short_roster(who_reached(ended, setup, [last]).size)
     }
 
     contributors = who_reached(ended, setup, ranked)
-    fixed = Panel { collectors: ranked.sorted(), contributors, fixed_at: tick, left_out }
-    if contributors.size < setup.minimum { return fixed }
-    joinings = model_joinings(ended, quorum, fixed)
-    collectors = (ranked + joinings.map(joining => joining.collector)).sorted()
-    return Panel {
-      ..fixed,
-      collectors,
-      contributors: who_reached(ended, setup, collectors),
-      joinings,
-    }
+    var chosen = Panel { collectors: ranked.sorted(), contributors, fixed_at: tick, left_out }
+    if contributors.size < setup.minimum { return chosen }
+    model_latecomers(ended, quorum, edit chosen)
+    collectors = (ranked + chosen.joinings.map(joining => joining.collector)).sorted()
+    return Panel { ..chosen, collectors, contributors: who_reached(ended, setup, collectors) }
   }
 
   none
 }
 
-fn model_joinings(ended: RoundResult, quorum: Int, fixed: Panel) -> List<Joining> {
-  var joinings = List<Joining>()
-  for tick in fixed.fixed_at + 5..=95 by 5 {
+fn model_latecomers(ended: RoundResult, quorum: Int, edit chosen: Panel) {
+  for tick in chosen.fixed_at + 5..=95 by 5 {
     if heard_by(ended, tick, body => body is :verdict(_)).size >= quorum { break }
     earlier = heard_by(ended, tick - 5, body => body is :roster(_))
     for id in heard_by(ended, tick, body => body is :roster(_)) {
-      if not earlier.has(id) and fixed.contributors.all(phone => has_reached(ended, phone, id)) {
-        joinings.push(Joining { collector: id, tick })
+      if earlier.has(id) { continue }
+      lacked = chosen.contributors.filter(phone => not has_reached(ended, phone, id))
+      if lacked.is_empty() {
+        chosen.joinings.push(Joining { collector: id, tick })
+      } else {
+        chosen.left_out[id] = :came_late(lacked)
       }
     }
   }
-
-  joinings
 }
 
 fn expect_as_modeled(ended: RoundResult, setup: Setup, quorum: Int, minutes: [Minutes]) {
@@ -414,7 +411,7 @@ test "with a quorum, a round ends as the model says, under every kind of fault" 
 
 test "late collectors join as the model says, and a round's sums are still for one list" {
   minutes: List<Minutes> = [1, 20, 300, 4000, 50_000]
-  var ticks = Set<Int>(), rescued = 0, kept_out = 0
+  var ticks = Set<Int>(), rescued = 0, kept_out = 0, came_late = 0, unneeded = 0
   for seed in 0..300 {
     (quorum, collectors) = [(2, 3), (3, 5), (4, 7)][seed % 3]
     setup = Setup { phones: 5, collectors, minimum: 3, quorum }
@@ -442,9 +439,18 @@ test "late collectors join as the model says, and a round's sums are still for o
           and not chosen.collectors.has(0) {
         kept_out += 1
       }
+
+      for id in heard_by(ended, 100, body => body is :roster(_)) {
+        if chosen.contributors.all(phone => has_reached(ended, phone, id)) { continue }
+        if chosen.left_out[id] is some(:came_late(_)) { came_late += 1 }
+        if chosen.left_out[id] is none { unneeded += 1 }
+      }
     }
   }
 
   // Collectors joined at each of the seven ticks, and some couldn't though they were needed.
   expect ticks.size == 7 and rescued >= 10 and kept_out >= 10
+
+  // Late rosters that lacked a contributor came both while collectors could join, and afterwards.
+  expect came_late >= 10 and unneeded >= 10
 }
