@@ -358,6 +358,8 @@ test "the panel leaves out the shortest rosters until there are enough phones" w
         Round 1: 1,000,000,126 minutes from 3 of 4 phones
           contributors: phones 2-4
           panel: collectors 1, 3, 4
+          left out: collector 2 had a short roster, with 0 of 4 phones
+          left out: collector 5 had a short roster, with 3 of 4 phones
           excluded: phone 1 didn't reach collector 4
           outage: collector 2, from tick 0 to 50
         1 round: 1 published, 0 abandoned
@@ -374,6 +376,7 @@ test "a round is abandoned if too few phones reached a panel of just the quorum"
       stdout: """
         Round 1: abandoned, below the minimum of 3: 2 of 3 phones reached the whole panel
           panel: collectors 1, 3
+          left out: collector 2 had a short roster, with 2 of 3 phones
           excluded: phone 1 didn't reach collector 1
         1 round: 0 published, 1 abandoned
 
@@ -598,6 +601,7 @@ test "a late collector that lacks a contributor can't save the round" with scena
       stdout: """
         Round 1: abandoned, no verdict from collector 2
           panel: collectors 1, 2
+          left out: collector 3 came late, and lacked phone 4
           outage: collector 2, from tick 50 to 100
           outage: collector 3, from tick 30 to 70
         1 round: 0 published, 1 abandoned
@@ -615,7 +619,92 @@ test "a late collector that lacks a contributor doesn't spoil the round" with sc
         Round 1: 202 minutes from 4 of 4 phones
           contributors: phones 1-4
           panel: collectors 1, 2
+          left out: collector 3 came late, and lacked phone 4
           outage: collector 2, from tick 50 to 90
+          outage: collector 3, from tick 30 to 70
+        1 round: 1 published, 0 abandoned
+
+        """,
+    }
+  })
+}
+
+test "a collector that was left out at the fixing is named, with its roster's size" with scenarios {
+  with_tool(() => {
+    arguments = "--counts 30,45,7,120 --quorum 2 --down c1:50-100 --cut p1:c3 --cut p2:c3"
+    expect run_command(arguments) == CommandResult {
+      stdout: """
+        Round 1: abandoned, no verdict from collector 1
+          panel: collectors 1, 2
+          left out: collector 3 had a short roster, with 2 of 4 phones
+          outage: collector 1, from tick 50 to 100
+        1 round: 0 published, 1 abandoned
+
+        """,
+    }
+  })
+}
+
+test "a short roster's size is written as in the headline, even if it's all" with scenarios {
+  with_tool(() => {
+    expect run_command("--phones 1001 --minimum 1001 --rounds 1 --quorum 2 --cut p1:c2").stdout
+      .contains("  left out: collector 2 had a short roster, with 1,000 of 1,001 phones\n")
+    expect run_command("--counts 30 --quorum 2").stdout
+      .contains("  left out: collector 3 had a short roster, with 1 of 1 phone\n")
+  })
+}
+
+test "a late collector is turned away and named, even if no sum is out yet" with scenarios {
+  with_tool(() => {
+    faults = "--down c1:61-80 --down c2:50-100 --down c3:30-70 --cut p4:c3"
+    expect run_command("--counts 30,45,7,120 --quorum 2 {faults}") == CommandResult {
+      stdout: """
+        Round 1: abandoned, no verdict from collector 2
+          panel: collectors 1, 2
+          left out: collector 3 came late, and lacked phone 4
+          outage: collector 1, from tick 61 to 80
+          outage: collector 2, from tick 50 to 100
+          outage: collector 3, from tick 30 to 70
+        1 round: 0 published, 1 abandoned
+
+        """,
+    }
+  })
+}
+
+test "those left out are in order, and only contributors are named as lacked" with scenarios {
+  with_tool(() => {
+    downs = "--down c1:30-70 --down c2:30-80 --down c3:0-50 --down c4:50-100"
+    cuts = "--cut p2:c1 --cut p3:c1 --cut p4:c1 --cut p6:c1 --cut p6:c5"
+    arguments = "--counts 30,45,7,120,9,60 --collectors 7 --quorum 4 {downs} {cuts}"
+    expect run_command(arguments) == CommandResult {
+      stdout: """
+        Round 1: 211 minutes from 5 of 6 phones
+          contributors: phones 1-5
+          panel: collectors 2, 4-7
+          left out: collector 1 came late, and lacked phones 2-4
+          left out: collector 3 had a short roster, with 0 of 6 phones
+          excluded: phone 6 didn't reach collector 5
+          outage: collector 1, from tick 30 to 70
+          outage: collector 2, from tick 30 to 80
+          outage: collector 3, from tick 0 to 50
+          outage: collector 4, from tick 50 to 100
+        1 round: 1 published, 0 abandoned
+
+        """,
+    }
+  })
+}
+
+test "a collector isn't named if its roster came when nobody could join" with scenarios {
+  with_tool(() => {
+    arguments = "--counts 30,45,7,120 --quorum 2 --down c2:50-70 --down c3:30-70 --cut p4:c3"
+    expect run_command(arguments) == CommandResult {
+      stdout: """
+        Round 1: 202 minutes from 4 of 4 phones
+          contributors: phones 1-4
+          panel: collectors 1, 2
+          outage: collector 2, from tick 50 to 70
           outage: collector 3, from tick 30 to 70
         1 round: 1 published, 0 abandoned
 

@@ -1,5 +1,6 @@
 // Puts each round's result into words.
 import ./analyst { Outcome }
+import ./panel { Shortfall }
 import ./protocol { Setup }
 import ./simulation { Exclusion, RoundResult }
 
@@ -11,6 +12,9 @@ pub fn round_lines(ended: RoundResult, setup: Setup) -> List<Text> {
 
   if ended.panel is some(panel) {
     lines.push("  panel: {numbered("collector", panel.collectors)}")
+    for id, shortfall in panel.left_out {
+      if shortfall is some(reason) { lines.push(left_out_line(id, reason, setup)) }
+    }
   }
 
   lines.append(ended.excluded.map(exclusion_line))
@@ -34,9 +38,9 @@ fn headline(outcome: Outcome, setup: Setup) -> Text {
   needed = if setup.quorum is none { "every collector" } else { "the whole panel" }
   match outcome {
     :published(contributors, total) =>
-      "{total.with_noun("minute", "minutes")} from {out_of_all(contributors, setup)}"
+      "{total.with_noun("minute", "minutes")} from {out_of_all(contributors.size, setup)}"
     :too_few(reached) => "abandoned, below the minimum of {setup.minimum.with_commas()}: "
-      + "{out_of_all(reached, setup)} reached {needed}"
+      + "{out_of_all(reached.size, setup)} reached {needed}"
     :no_verdict(silent) => "abandoned, no verdict from {numbered("collector", silent)}"
     :no_quorum(unheard) =>
       "abandoned, no quorum: no roster in time from {numbered("collector", unheard)}"
@@ -44,8 +48,17 @@ fn headline(outcome: Outcome, setup: Setup) -> Text {
   }
 }
 
-fn out_of_all(phones: [Size], setup: Setup) -> Text {
-  "{phones.size.with_commas()} of {setup.phones.with_noun("phone", "phones")}"
+fn out_of_all(phones: Size, setup: Setup) -> Text {
+  "{phones.with_commas()} of {setup.phones.with_noun("phone", "phones")}"
+}
+
+fn left_out_line(collector: Size, reason: Shortfall, setup: Setup) -> Text {
+  why = match reason {
+    :short_roster(phones) => "had a short roster, with {out_of_all(phones, setup)}"
+    :came_late(lacked) => "came late, and lacked {numbered("phone", lacked)}"
+  }
+
+  "  left out: collector {collector + 1} {why}"
 }
 
 fn exclusion_line(exclusion: Exclusion) -> Text {

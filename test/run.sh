@@ -34,9 +34,11 @@ grep -qx '  panel: collectors 1, 3-5, 7' out
 
 timeout 30 "$PROGRAM" --phones 100000 --rounds 1 $lost > out
 grep -qx '  contributors: phones 1-100000' out
+grep -qx '  left out: collector 6 had a short roster, with 0 of 100,000 phones' out
 
 # A large round that needs a late collector. Of the two that come, one has missed the last phone.
 late='--collectors 5 --quorum 3 --down c2:50-100 --down c4:30-70 --down c5:30-70 --cut p100000:c4'
 timeout 30 "$PROGRAM" --phones 100000 --rounds 1 $late > out
 grep -qx '  contributors: phones 1-100000' out
 grep -qx '  panel: collectors 1-3, 5' out
+grep -qx '  left out: collector 4 came late, and lacked phone 100000' out
