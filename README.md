@@ -189,6 +189,9 @@ The panel, with a quorum:
 - Collectors join it only at the analyst's later turns up to tick 95, while it has enough phones and
   the analyst has fewer than K sums. At such a turn, a collector joins exactly if it wasn't left out
   at the fixing, and the analyst has a roster from it with every contributor.
+- A collector is recorded as left out exactly if the analyst had its roster, at the fixing or at
+  such a turn, and didn't put it on the panel. It has one reason, which never changes: at the
+  fixing, its roster's size, and later, exactly the contributors that its roster lacks.
 
 Hiding each count:
 
@@ -230,7 +233,7 @@ The command:
 - That retries get rounds through, and that every phone is counted if nothing is lost or very late.
 - That nodes keep to the timetable, and that a round ends as a plain model says it should, given
   only its trace and outages.
-- Which collectors a panel leaves out, and that it stops once there are enough phones.
+- Which collectors a panel leaves out at the fixing, and that it stops once there are enough phones.
 - That a round gets through whichever collectors are lost, so long as K are left and nothing else
   goes wrong. With other faults too, K working collectors may not be enough: see "Joining late".
 - When, and in what order, the analyst asks for sums and rosters after the fixing, and that a late

@@ -35,6 +35,7 @@ pub type Analyst {
   claim @rosters.size == @setup.collectors
   claim (@stage is :needs_everyone) == (@setup.quorum is none)
   claim if @stage is :fixed(chosen) { chosen.is_drawn_from(@rosters, @setup) }
+  claim if @stage is :fixed(chosen) { chosen.gives_true_reasons(@rosters) }
   claim if @stage is :gave_up { not @has_enough_rosters() }
   // A panel is fixed once, and so is its list. No collector leaves it.
   claim every method {
@@ -44,7 +45,7 @@ pub type Analyst {
       :needs_everyone | :gave_up => @stage == old @stage
     }
   }
-  // Nobody joins once it has a quorum of sums.
+  // Nobody joins, or is turned away, once it has a quorum of sums.
   claim every method {
     if old @stage is :fixed(_) and (old self).has_enough_sums() { @stage == old @stage }
   }
@@ -96,13 +97,19 @@ pub fn Analyst.wake(edit self, tick: Int) -> List<Message> {
     chosen.is_newly_fixed(@rosters, tick)
   }
 
-  // While a panel with enough phones is short of sums, just those that may join it do.
+  // While a panel with enough phones is short of sums, just those that may join it do. Any other
+  // that has given a roster is turned away, and none is at any other time after the fixing.
   claim if old @stage is :fixed(was) {
     is_open = was.fixed_at < tick <= last_panel_tick
       and was.contributors.size >= @setup.minimum
       and not @has_enough_sums()
-    every id: Size {
+    admits_rightly = every id: Size {
       @relies_on(id) == (was.collectors.has(id) or (is_open and was.may_gain(id, @rosters)))
+    }
+
+    admits_rightly and @stage is :fixed(now) and every id, roster in @rosters {
+      (now.left_out[id] is not none)
+        == (was.left_out[id] is not none or (is_open and roster is not none and not @relies_on(id)))
     }
   }
 

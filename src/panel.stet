@@ -32,6 +32,24 @@ pub spec fn Panel.is_drawn_from(self, rosters: [Roster?], setup: Setup) -> Bool 
     }
 }
 
+// Each collector that it turned away has given a roster, and the reason is true of that.
+pub spec fn Panel.gives_true_reasons(self, rosters: [Roster?]) -> Bool {
+  every id, shortfall in @left_out {
+    if shortfall is some(reason) {
+      rosters.get(id) is some(some(listed)) and reason.is_true_of(listed, @contributors)
+    }
+  }
+}
+
+pub spec fn Shortfall.is_true_of(self, listed: Roster, contributors: [Size]) -> Bool {
+  match self {
+    :short_roster(phones) => phones == listed.size
+    :came_late(lacked) => not lacked.is_empty() and every phone: Size {
+      lacked.has(phone) == (contributors.has(phone) and not listed.has(phone))
+    }
+  }
+}
+
 pub spec fn is_listed_by(collectors: [Size], phone: Size, rosters: [Roster?]) -> Bool {
   every id in collectors { rosters.get(id) is some(some(listed)) and listed.has(phone) }
 }
@@ -39,7 +57,11 @@ pub spec fn is_listed_by(collectors: [Size], phone: Size, rosters: [Roster?]) ->
 // It was fixed at this tick, and has left out just the others whose rosters are in.
 pub spec fn Panel.is_newly_fixed(self, rosters: [Roster?], tick: Int) -> Bool {
   @fixed_at == tick and every id, roster in rosters {
-    @left_out_at_fixing(id) == (roster is not none and not @collectors.has(id))
+    if roster is none or @collectors.has(id) {
+      @left_out.get(id) is some(none)
+    } else {
+      @left_out_at_fixing(id)
+    }
   }
 }
 
@@ -71,6 +93,7 @@ pub fn Panel.choose(rosters: [Roster?], setup: Setup, tick: Int) -> Panel? {
   claim (result is none) == (rosters.count(roster => roster is not none) < setup.sums_needed())
   claim if result is some(chosen) { chosen.is_drawn_from(rosters, setup) }
   claim if result is some(chosen) { chosen.is_newly_fixed(rosters, tick) }
+  claim if result is some(chosen) { chosen.gives_true_reasons(rosters) }
 
   var collectors = List<Size>()
   for id, roster in rosters {
@@ -109,9 +132,15 @@ fn find_shortest(sizes: [Int]) -> Size {
 // Each collector whose roster is new either joins or is turned away. `rosters` is by collector.
 pub fn Panel.admit(edit self, rosters: [Roster?], tick: Int) {
   proved require is_increasing(@collectors)
-  claim @has_grown_from(old self) and is_increasing(@collectors)
+  proved require @left_out.size == rosters.size and @gives_true_reasons(rosters)
+  claim @has_grown_from(old self) and is_increasing(@collectors) and @gives_true_reasons(rosters)
   claim every id: Size {
     @collectors.has(id) == ((old @collectors).has(id) or (old self).may_gain(id, rosters))
+  }
+
+  claim every id, roster in rosters {
+    (@left_out[id] is not none)
+      == ((old @left_out)[id] is not none or (roster is not none and not @collectors.has(id)))
   }
 
   for id, roster in rosters {
