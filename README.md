@@ -8,6 +8,9 @@ network that fails, and the analyst never receives one player's figure.
 3. Each adds up its shares for the phones that are on every roster, unless those are too few.
 4. At tick 100 the analyst adds up the collectors' sums, or abandons the round if it lacks one.
 
+A sum has to arrive by tick 99. One that's due at tick 100 arrives in the next round's tick 0, and
+is ignored. "Too few" means below `--minimum`, and a phone that played 0 minutes counts toward that.
+
 With `--quorum K`, any K collectors' sums are enough. See "Surviving lost collectors" below.
 
 ## Running it
@@ -153,6 +156,26 @@ out. So does one whose roster lacks a contributor, even if that costs the round.
 panel's list, and the list can't be shortened for it, since sums for the longer one may already be
 out. Totals for phones 1-4 and for phones 1-3 would give away phone 4's count.
 
+### Collectors that are left out
+
+The analyst tries no other panel, and a collector that it has turned away stays out. So a round can
+be abandoned though K collectors are up, or though another K had enough phones. After the panel, the
+report names each one that was turned away, in order, whether the round is published or abandoned.
+
+    $ tmp/main --counts 30,45,7,120 --quorum 2 --down c1:50-100 --cut p1:c3 --cut p2:c3
+    Round 1: abandoned, no verdict from collector 1
+      panel: collectors 1, 2
+      left out: collector 3 had a short roster, with 2 of 4 phones
+      outage: collector 1, from tick 50 to 100
+    1 round: 0 published, 1 abandoned
+
+That line is for a collector that was left out at the fixing. One that would have joined later, had
+its roster held every contributor, gets a line that names just the contributors that it lacked:
+
+      left out: collector 3 came late, and lacked phone 4
+
+There's no line for a collector whose roster never came, or came when nobody could join any more.
+
 ## What's proved
 
 These hold for any number of phones, collectors and rounds, however messages are lost, repeated,
@@ -235,7 +258,8 @@ The command:
   only its trace and outages.
 - Which collectors a panel leaves out at the fixing, and that it stops once there are enough phones.
 - That a round gets through whichever collectors are lost, so long as K are left and nothing else
-  goes wrong. With other faults too, K working collectors may not be enough: see "Joining late".
+  goes wrong. With other faults too, K working collectors may not be enough: see "Collectors that
+  are left out".
 - When, and in what order, the analyst asks for sums and rosters after the fixing, and that a late
   collector's sum saves a round.
 - That the shares which any two of three collectors hold are evenly spread without a quorum, as are

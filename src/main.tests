@@ -415,6 +415,18 @@ test "a round with too few sums names the panel's silent collectors" with scenar
   })
 }
 
+test "a sum that's due at tick 100 is too late for its round" with scenarios {
+  with_tool(() => {
+    faults = "--delay 3 --down c2:50-100 --down c3:61-95 --seed 2"
+    printed = run_command("--counts 30,45,7 --counts 30,45,7 --quorum 2 {faults} --trace").stdout
+    expect printed.contains("Round 1: abandoned, no verdict from collectors 2, 3\n")
+    expect printed.lines().any(
+      line => line.starts_with("| tick  0  collector 3 -> analyst: sum ")
+        and line.ends_with("(ignored: it's from round 1)")
+    )
+  })
+}
+
 test "a quorum of all the collectors needs every verdict" with scenarios {
   with_tool(() => {
     arguments = "--counts 30,45,7 --quorum 3 --down c2:50-100"
