@@ -73,6 +73,9 @@ pub fn Analyst.panel(self) -> Panel? {
   if @stage is :fixed(chosen) { chosen } else { none }
 }
 
+// By collector.
+pub fn Analyst.sums_heard(self) -> List<Share?> { @verdicts.map(verdict => verdict?.sum) }
+
 pub fn Analyst.keeps_rosters(self) -> Bool { @stage is :gathering | :fixed(_) }
 
 // Whether a phone that missed this collector is excluded.
@@ -250,7 +253,7 @@ fn Analyst.outcome_from_panel(self, chosen: Panel) -> Outcome {
   }
 
   if chosen.contributors.size < @setup.minimum { return :too_few(chosen.contributors) }
-  sums = @verdicts.map(verdict => verdict?.sum)
+  sums = @sums_heard()
   if sums.count(sum => sum is not none) < @setup.sums_needed() { return :no_verdict(@unheard()) }
   if @verdicts.any(
     heard => heard is some(verdict) and verdict.contributors != chosen.contributors

@@ -6,7 +6,7 @@ import ./downtime { Downtime, Outage, Risks }
 import ./network { Faults, Loss, Network }
 import ./panel { Panel }
 import ./protocol { Message, Node, Setup, last_panel_tick, retry_ticks, round_ticks }
-import ./shares { Minutes }
+import ./shares { Minutes, Share }
 
 // Each use of chance has its own stream of the seed, so that changing one leaves the others alone.
 pub type Stream = minutes | masks | network | downtime
@@ -20,8 +20,14 @@ pub data Exclusion { phone: Size, missed: List<Size> }
 // analyst has given up on a panel.
 pub type Fate = delivered | too_late | lost(Loss)
 
-// A message arrived or was lost at this tick.
-pub data Event { tick: Int, message: Message, fate: Fate }
+// Something that a trace shows. Each is recorded as it happens, so a round's events are in order.
+pub data Event { tick: Int, step: Step }
+
+pub type Step =
+  | message(Message, Fate)  // It arrived or was lost.
+  | fixing(collectors: List<Size>, contributors: List<Size>)
+  | joining(collector: Size)
+  | weighing(sums: List<Share?>, total: Int)  // The sums are by collector.
 
 pub data RoundResult {
   round: Size,
@@ -104,9 +110,11 @@ pub fn Simulation.run_round(edit self, minutes: [Minutes], is_traced: Bool = fal
     @network.pass_tick()
   }
 
+  outcome = @nodes.outcome()
+  @record_weighing(outcome)
   RoundResult {
     round: @nodes.round,
-    outcome: @nodes.outcome(),
+    outcome,
     excluded: @exclusions(),
     panel: @nodes.analyst.panel(),
     dropouts: @downtime.dropouts(),
@@ -122,7 +130,9 @@ fn Simulation.wake(edit self, node: Node, tick: Int) {
   }
 
   if @downtime.is_down(node, tick) { return }
-  for message in @nodes.wake(node, tick) {
+  outbox = @nodes.wake(node, tick)
+  if node is :analyst { @record_panel_changes(tick) }
+  for message in outbox {
     if @downtime.allows_send(node) { @send(message, tick) }
   }
 }
@@ -138,8 +148,11 @@ fn Simulation.deliver(edit self, message: Message, tick: Int) {
     every id, each in @nodes.collectors { has_received(each, (old @nodes).collectors[id], message) }
   }
 
-  if @downtime.is_down(message.to, tick) { return @record(tick, message, :lost(:receiver_down)) }
-  @record(tick, message, if @nodes.is_too_late(message) { :too_late } else { :delivered })
+  if @downtime.is_down(message.to, tick) {
+    return @record_message(tick, message, :lost(:receiver_down))
+  }
+
+  @record_message(tick, message, if @nodes.is_too_late(message) { :too_late } else { :delivered })
   if @nodes.deliver(message) is some(reply) { @send(reply, tick) }
 }
 
@@ -147,11 +160,35 @@ fn Simulation.send(edit self, message: Message, tick: Int) {
   proved require @nodes.has_sent(message)
   claim identical(@nodes, old @nodes)
 
-  if @network.send(message) is some(loss) { @record(tick, message, :lost(loss)) }
+  if @network.send(message) is some(loss) { @record_message(tick, message, :lost(loss)) }
 }
 
-fn Simulation.record(edit self, tick: Int, message: Message, fate: Fate) {
-  if edit @events is some(events) { events.push(Event { tick, message, fate }) }
+fn Simulation.record_message(edit self, tick: Int, message: Message, fate: Fate) {
+  edit events = @events else return
+  events.push(Event { tick, step: :message(message, fate) })
+}
+
+// What the analyst has just done to its panel, in its turn at this tick.
+fn Simulation.record_panel_changes(edit self, tick: Int) {
+  edit events = @events else return
+  :fixed(chosen) = @nodes.analyst.stage else return
+  if chosen.fixed_at == tick {
+    events.push(Event { tick, step: :fixing(chosen.collectors, chosen.contributors) })
+  }
+
+  for joining in chosen.joinings {
+    if joining.tick == tick {
+      events.push(Event { tick, step: :joining(joining.collector) })
+    }
+  }
+}
+
+// Without a quorum, the sums are just added up, and that needs no showing.
+fn Simulation.record_weighing(edit self, outcome: Outcome) {
+  edit events = @events else return
+  if @nodes.setup.quorum is not none and outcome is :published(_, total) {
+    events.push(Event { tick: round_ticks, step: :weighing(@nodes.analyst.sums_heard(), total) })
+  }
 }
 
 // These are just the phones that missed a collector, each with just the collectors that it missed.

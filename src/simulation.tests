@@ -179,15 +179,19 @@ fn closes_at(ended: RoundResult, node: Node) -> Int {
   tick
 }
 
+// The event's message, if it arrived and is from this round.
+fn arrival(ended: RoundResult, event: Event) -> Message? {
+  :message(message, fate) = event.step else return none
+  if fate is :lost(_) or message.round != ended.round { none } else { message }
+}
+
 // The ticks that the phone's first share had to spare. It's negative if the share was too late.
 fn ticks_to_spare(ended: RoundResult, phone: Size, collector: Size) -> Int? {
-  first = try ended.events.first_where(event => {
-    Message { round, from, to, .. } = event.message
-    event.fate is not :lost(_)
-      and round == ended.round
-      and from == :phone(phone)
-      and to == :collector(collector)
-  })
+  first = try ended.events.first_where(
+    event => arrival(ended, event) is some(message)
+      and message.from == :phone(phone)
+      and message.to == :collector(collector)
+  )
 
   closes_at(ended, :collector(collector)) - first.tick
 }
@@ -230,14 +234,12 @@ test "a phone is counted just if the trace shows its shares reaching every colle
 }
 
 fn model_outcome(ended: RoundResult, setup: Setup, counted: [Size], minutes: [Minutes]) -> Outcome {
-  heard = ended.events.filter(
-    event => event.fate is not :lost(_)
-      and event.message.round == ended.round
-      and event.message.to is :analyst
-  )
+  heard = ended.events
+    .filter_map(event => arrival(ended, event))
+    .filter(message => message.to is :analyst)
   silent = List
     .filled_by(setup.collectors, id => Size(id))
-    .filter(id => not heard.any(event => event.message.from == :collector(id)))
+    .filter(id => not heard.any(message => message.from == :collector(id)))
   if counted.size < setup.minimum and not heard.is_empty() { return :too_few(counted) }
   if not silent.is_empty() { return :no_verdict(silent) }
   :published(counted, counted.sum(phone => minutes[phone]))
@@ -256,7 +258,9 @@ test "an unanswered node asks every 5 ticks, in its own part of the round, unles
     }
 
     // A lost message is traced at the tick when it's sent.
-    var ticks = ended.events.filter(event => event.message.from == node).map(event => event.tick)
+    var ticks = ended.events
+      .filter(event => event.step is :message(sent, _) and sent.from == node)
+      .map(event => event.tick)
     ticks.dedup()
     expect ticks == List
       .filled_by(20, at => 5 * at)
@@ -270,7 +274,8 @@ test "messages arrive up to a round's last tick, and are lost just if their coll
   for _ in 0..30 {
     ended = simulation.run_round([30, 45, 0, 120], is_traced: true)
     for event in ended.events {
-      expect (event.fate == :lost(:receiver_down)) == is_out(ended, event.message.to, event.tick)
+      :message(message, fate) = event.step else continue
+      expect (fate == :lost(:receiver_down)) == is_out(ended, message.to, event.tick)
       ticks.add(event.tick)
     }
   }
@@ -303,8 +308,8 @@ test "whichever collectors are lost, early or late, a round gets through just if
 fn heard_by(ended: RoundResult, tick: Int, is_wanted: fn(Body) -> Bool) -> List<Size> {
   var heard = Set<Size>()
   for event in ended.events {
-    Message { round, from, to, body } = event.message
-    if event.tick > tick or event.fate is :lost(_) or round != ended.round { continue }
+    if event.tick > tick { continue }
+    Message { from, to, body, .. } = arrival(ended, event) else continue
     if to is :analyst and from is :collector(id) and is_wanted(body) { _ = heard.add(id) }
   }
 
@@ -427,7 +432,8 @@ test "late collectors join as the model says, and a round's sums are still for o
       expect_as_modeled(ended, setup, quorum, minutes)
       chosen = ended.panel else continue
       for event in ended.events {
-        if event.message.round == ended.round and event.message.body is :verdict(verdict) {
+        :message(message, _) = event.step else continue
+        if message.round == ended.round and message.body is :verdict(verdict) {
           expect verdict.contributors == chosen.contributors
         }
       }

@@ -1,12 +1,11 @@
 // Shows a round from above, with the secrets that no one node sees. Each line begins with a bar.
 import ./network { Loss }
-import ./panel { Joining, Panel }
 import ./phone { Phone }
 import ./polynomial { prime }
-import ./protocol { Body, Message, Node, Setup, round_ticks }
+import ./protocol { Body, Message, Node, Setup }
 import ./report { numbered }
 import ./shares { Minutes, Share }
-import ./simulation { Event, RoundResult }
+import ./simulation { Event, Fate, RoundResult }
 
 pub fn round_lines(
   ended: RoundResult,
@@ -14,40 +13,20 @@ pub fn round_lines(
   phones: [Phone],
   setup: Setup,
 ) -> List<Text> {
-  if setup.quorum is not none { return quorum_lines(ended, minutes, phones, setup) }
-  ["| Round {ended.round} begins. Sums keep only their last 18 digits."]
-    + phones.map(each => split_line(each, minutes[each.id]))
-    + ended.events.map(event => event_line(event, ended.round))
+  opening = if setup.quorum is none {
+    ["| Round {ended.round} begins. Sums keep only their last 18 digits."]
+      + phones.map(each => split_line(each, minutes[each.id]))
+  } else {
+    ["| Round {ended.round} begins. Shares and sums wrap around at {prime}."]
+      + phones.map(each => polynomial_line(each, minutes[each.id]))
+  }
+
+  opening + ended.events.map(event => event_line(event, ended.round))
 }
 
 fn split_line(sender: Phone, minutes: Minutes) -> Text {
   parts = sender.shares.map(share => "{share}").join(" + ")
   "| phone {sender.id + 1} played {minutes} = {parts}"
-}
-
-fn quorum_lines(
-  ended: RoundResult,
-  minutes: [Minutes],
-  phones: [Phone],
-  setup: Setup,
-) -> List<Text> {
-  var steps = ended.events.map(event => event_line(event, ended.round))
-  if ended.panel is some(chosen) {
-    // The last line goes in first, so that the places of the earlier ones don't move.
-    for joining in reverse chosen.joinings {
-      steps.insert(events_before_waking(joining.tick, ended), joining_line(joining))
-    }
-
-    steps.insert(events_before_waking(chosen.fixed_at, ended), fixing_line(chosen))
-  }
-
-  if ended.outcome is :published(_, total) {
-    steps.push(total_line(sums_heard(ended, setup), total))
-  }
-
-  ["| Round {ended.round} begins. Shares and sums wrap around at {prime}."]
-    + phones.map(each => polynomial_line(each, minutes[each.id]))
-    + steps
 }
 
 fn polynomial_line(sender: Phone, minutes: Minutes) -> Text {
@@ -60,40 +39,21 @@ fn polynomial_line(sender: Phone, minutes: Minutes) -> Text {
   "| phone {sender.id + 1} played {minutes}, and collector x gets {formula}: {parts}"
 }
 
-// The analyst wakes after a tick's arrivals, and before any request that it then sends can be lost.
-// One that finds its collector down has arrived, and so was sent at an earlier tick.
-fn events_before_waking(tick: Int, ended: RoundResult) -> Size {
-  first_after = ended.events.find_where(event => {
-    is_just_sent = event.message.from is :analyst and event.fate is :lost(:by_chance | :link_cut)
-    event.tick > tick or (event.tick == tick and is_just_sent)
-  })
-
-  first_after else ended.events.size
-}
-
-fn fixing_line(chosen: Panel) -> Text {
-  original = chosen.collectors.filter(id => not chosen.joinings.any(late => late.collector == id))
-  "| tick {chosen.fixed_at}  analyst fixes the panel: {numbered("collector", original)}, "
-    + "with {numbered("phone", chosen.contributors)} on every roster"
-}
-
-fn joining_line(joining: Joining) -> Text {
-  "| tick {joining.tick}  collector {joining.collector + 1} joins the panel"
-}
-
-// By collector.
-fn sums_heard(ended: RoundResult, setup: Setup) -> List<Share?> {
-  var sums: List<Share?> = List.filled(setup.collectors, none)
-  for event in ended.events {
-    Message { round, from, body, .. } = event.message
-    if round != ended.round or event.fate is not :delivered { continue }
-    if from is :collector(id) and body is :verdict(verdict) { sums[id] = verdict.sum }
+fn event_line(event: Event, round: Size) -> Text {
+  what = match event.step {
+    :message(message, fate) =>
+      "{message.from} -> {message.to}: {describe(message.body)}{remark(message, fate, round)}"
+    :fixing(collectors, contributors) =>
+      "analyst fixes the panel: {numbered("collector", collectors)}, "
+        + "with {numbered("phone", contributors)} on every roster"
+    :joining(collector) => "collector {collector + 1} joins the panel"
+    :weighing(sums, total) => "analyst weighs the sums: {equation(sums, total)}"
   }
 
-  sums
+  "| tick {"{event.tick}".pad_start(2)}  {what}"
 }
 
-fn total_line(sums: [Share?], total: Int) -> Text {
+fn equation(sums: [Share?], total: Int) -> Text {
   weights = polynomial.simplest_weights(sums)
   var terms = List<Text>()
   for id, sum in sums {
@@ -101,14 +61,14 @@ fn total_line(sums: [Share?], total: Int) -> Text {
   }
 
   weighted = terms.join(" + ").replace("+ -", "- ")
-  "| tick {round_ticks}  analyst weighs the sums: {weighted} = {weights.sum()} * {total}"
+  "{weighted} = {weights.sum()} * {total}"
 }
 
-fn event_line(event: Event, round: Size) -> Text {
-  Event { tick, message, fate } = event
+// Says why a message had no effect in this round, or is empty.
+fn remark(message: Message, fate: Fate, round: Size) -> Text {
   is_old = message.round != round
   origin = "it's from round {message.round}"
-  remark = match fate {
+  match fate {
     :lost(loss) if is_old => " ({describe_loss(loss, message.to)}, and {origin})"
     :lost(loss) => " ({describe_loss(loss, message.to)})"
     _ if is_old => " (ignored: {origin})"
@@ -116,8 +76,6 @@ fn event_line(event: Event, round: Size) -> Text {
     :too_late => " (ignored: {message.to} has closed)"
     :delivered => ""
   }
-
-  "| tick {"{tick}".pad_start(2)}  {message.from} -> {message.to}: {describe(message.body)}{remark}"
 }
 
 fn describe_loss(loss: Loss, receiver: Node) -> Text {

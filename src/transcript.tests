@@ -1,12 +1,13 @@
 import ./downtime { Risks }
 import ./network { Faults }
+import ./panel { Joining }
 import ./protocol { Verdict }
-import ./simulation { Fate, Simulation }
+import ./simulation { Simulation }
 
 // What follows a share's line in round 3.
 fn remark_for(round: Size, fate: Fate) -> Text? {
   message = Message { round, from: :phone(0), to: :collector(1), body: :share(42) }
-  events = [Event { tick: 5, message, fate }]
+  events = [Event { tick: 5, step: :message(message, fate) }]
   ended = RoundResult { round: 3, outcome: :too_few([]), excluded: [], events }
   setup = Setup { phones: 1, collectors: 2, minimum: 2 }
   round_lines(ended, [], [], setup)[1].strip_prefix("| tick  5  phone 1 -> collector 2: share 42")
@@ -27,7 +28,7 @@ expect split_line(Phone.new(0, 1, 30, [5, 7]), 30) == "| phone 1 played 30 = 5 +
 expect polynomial_line(Phone.for_quorum(0, 1, 30, [5, 7], 4), 30)
   == "| phone 1 played 30, and collector x gets 30 + 5 x + 7 x^2: 42, 68, 108, 162"
 
-expect total_line([100, none, 120], 90)
+expect event_line(Event { tick: 100, step: :weighing([100, none, 120], 90) }, 1)
   == "| tick 100  analyst weighs the sums: 3 * 100 - 1 * 120 = 2 * 90"
 
 expect describe(:roster(Frozen.of(Set.of([3, 0])))) == "roster of phones 1, 4"
@@ -63,11 +64,13 @@ test "a phone missed a collector just if no share between them is shown without 
 }
 
 test "whatever became of a message, its round is named just if that's an earlier one" (
-  event: Event,
+  tick: Int,
+  message: Message,
+  fate: Fate,
 ) {
   for (sent_in, shown_in) in [(1, 1), (1, 2), (2, 2), (2, 9)] {
-    message = Message { ..event.message, round: sent_in }
-    line = event_line(Event { ..event, message }, shown_in)
+    sent = Message { ..message, round: sent_in }
+    line = event_line(Event { tick, step: :message(sent, fate) }, shown_in)
     expect line.contains("from round {sent_in}") == (sent_in < shown_in)
   }
 }
@@ -107,8 +110,8 @@ test "with a quorum, the panel is shown in its place, and the sums are shown to 
     }
 
     :published(_, total) = ended.outcome else continue
-    (_, some(equation)) = lines[lines.size - 1].cut_text("sums: ") else panic("it's the last line")
-    (left, some(right)) = equation.cut_text(" = ") else panic("it has two sides")
+    (_, some(weighing)) = lines[lines.size - 1].cut_text("sums: ") else panic("it's the last line")
+    (left, some(right)) = weighing.cut_text(" = ") else panic("it has two sides")
     expect worked_out(left) == worked_out(right) and right.ends_with(" * {total}")
     published += 1
   }
@@ -122,15 +125,19 @@ test "a roster is marked as too late just if the analyst has given up on a panel
   for _ in 0..100 {
     ended = world.run_round([30, 45, 7], is_traced: true)
     for event in ended.events {
-      Event { tick, message, fate } = event
+      :message(message, fate) = event.step else continue
       if message.round != ended.round or message.body is not :roster(_) { continue }
       is_marked = event_line(event, ended.round).ends_with("(ignored: it's too late)")
-      expect is_marked == (ended.panel is none and tick > 95 and fate is not :lost(_))
+      expect is_marked == (ended.panel is none and event.tick > 95 and fate is not :lost(_))
       if is_marked { marked += 1 }
     }
   }
 
   expect marked >= 10
+}
+
+fn joining_line(joining: Joining) -> Text {
+  "| tick {joining.tick}  collector {joining.collector + 1} joins the panel"
 }
 
 test "a joining is shown after its tick's arrivals, and before its collector is asked for a sum" {
