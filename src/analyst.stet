@@ -51,14 +51,6 @@ pub type Analyst {
   }
   claim every method { @round == old @round and @setup == old @setup }
 
-pub spec fn Analyst.has_enough_rosters(self) -> Bool {
-  @rosters.count(roster => roster is not none) >= @setup.sums_needed()
-}
-
-pub spec fn Analyst.has_enough_sums(self) -> Bool {
-  @sums().count(sum => sum is not none) >= @setup.sums_needed()
-}
-
 pub fn Analyst.new(round: Size, setup: Setup) -> Analyst {
   Analyst {
     round,
@@ -78,96 +70,103 @@ pub fn Analyst.sums_heard(self) -> List<Share?> { @verdicts.map(verdict => verdi
 
 pub fn Analyst.keeps_rosters(self) -> Bool { @stage is :gathering | :fixed(_) }
 
-// Whether a phone that missed this collector is excluded.
+// Whether it wants this collector's verdict, and so excludes a phone that missed it.
 pub fn Analyst.relies_on(self, id: Size) -> Bool {
   @stage is :needs_everyone or (@stage is :fixed(chosen) and chosen.collectors.has(id))
 }
 
+// It first fixes or adds to its panel, if it's time, and then asks for what it still lacks.
 pub fn Analyst.wake(edit self, tick: Int) -> List<Message> {
   claim every message in result {
     message.round == @round and message.from is :analyst and @may_ask(message.body)
   }
 
   claim @verdicts == old @verdicts and identical(@rosters, old @rosters)
+  claim if old @stage is :gathering { @has_decided_on_time(tick) }
+  claim if old @stage is :fixed(was) { @has_admitted_rightly(was, tick) }
 
-  // It fixes a panel as soon as it may, and only gives up at its last chance.
-  claim if old @stage is :gathering {
-    (@stage is :fixed(_)) == (tick >= asking_tick and @has_enough_rosters())
-      and (@stage is :gave_up) == (tick >= last_panel_tick and not @has_enough_rosters())
+  if @stage is :gathering {
+    @try_to_fix_panel(tick)
+  } else if @is_recruiting(tick) and edit @stage is :fixed(chosen) {
+    chosen.admit(@rosters, tick)
   }
 
-  claim if old @stage is :gathering and @stage is :fixed(chosen) {
-    chosen.is_newly_fixed(@rosters, tick)
+  @verdict_requests(tick) + @roster_requests(tick)
+}
+
+fn Analyst.try_to_fix_panel(edit self, tick: Int) {
+  proved require @stage is :gathering
+
+  if tick < asking_tick { return }
+  if Panel.choose(@rosters, @setup, tick) is some(chosen) {
+    @stage = :fixed(chosen)
+  } else if tick >= last_panel_tick {
+    @stage = :gave_up
   }
-
-  // While a panel with enough phones is short of sums, just those that may join it do. Any other
-  // that has given a roster is turned away, and none is at any other time after the fixing.
-  claim if old @stage is :fixed(was) {
-    is_open = was.fixed_at < tick <= last_panel_tick
-      and was.contributors.size >= @setup.minimum
-      and not @has_enough_sums()
-    admits_rightly = every id: Size {
-      @relies_on(id) == (was.collectors.has(id) or (is_open and was.may_gain(id, @rosters)))
-    }
-
-    admits_rightly and @stage is :fixed(now) and every id, roster in @rosters {
-      (now.left_out[id] is not none)
-        == (was.left_out[id] is not none or (is_open and roster is not none and not @relies_on(id)))
-    }
-  }
-
-  if @stage is :gathering and tick >= asking_tick {
-    if Panel.choose(@rosters, @setup, tick) is some(chosen) {
-      @stage = :fixed(chosen)
-    } else if tick >= last_panel_tick {
-      @stage = :gave_up
-    }
-  }
-
-  is_recruiting = @is_recruiting(tick)
-  if is_recruiting and edit @stage is :fixed(chosen) { chosen.admit(@rosters, tick) }
-
-  body = @request(tick) else return []
-  var outbox = @unheard().map(id => @message_to(id, body))
-  if is_recruiting and tick < last_panel_tick {
-    for id, roster in @rosters {
-      if roster is none { outbox.push(@message_to(id, :roster_request)) }
-    }
-  }
-
-  outbox
 }
 
 // Whether it wants more collectors on a panel that it has already fixed.
 fn Analyst.is_recruiting(self, tick: Int) -> Bool {
   @stage is :fixed(chosen)
     and chosen.fixed_at < tick <= last_panel_tick
-    and chosen.contributors.size >= @setup.minimum
-    and @verdicts.count(verdict => verdict?.sum is not none) < @setup.sums_needed()
+    and @setup.is_large_enough(chosen.contributors)
+    and @is_short_of_sums()
 }
 
-fn Analyst.message_to(self, id: Size, take body: Body) -> Message {
-  Message { round: @round, from: :analyst, to: :collector(id), body }
+fn Analyst.is_short_of_sums(self) -> Bool {
+  @sums_heard().count(sum => sum is not none) < @setup.sums_needed()
 }
 
-pub spec fn Analyst.may_ask(self, body: Body) -> Bool {
+fn Analyst.verdict_requests(self, tick: Int) -> List<Message> {
   match @stage {
-    :needs_everyone => body is :verdict_request
-    :gathering => body is :roster_request
-    :fixed(chosen) =>
-      body is :roster_request or (body is :sum_request(listed) and listed == chosen.contributors)
-    :gave_up => false
+    :needs_everyone if tick >= asking_tick => @ask(@owing_verdicts(), :verdict_request)
+    :fixed(chosen) if @setup.is_large_enough(chosen.contributors) =>
+      @ask(@owing_verdicts(), :sum_request(chosen.contributors))
+    else => []
   }
 }
 
-fn Analyst.request(self, tick: Int) -> Body? {
+fn Analyst.roster_requests(self, tick: Int) -> List<Message> {
+  if @wants_rosters(tick) { @ask(@owing_rosters(), :roster_request) } else { [] }
+}
+
+fn Analyst.wants_rosters(self, tick: Int) -> Bool {
   match @stage {
-    :needs_everyone if tick >= asking_tick => :verdict_request
-    :gathering if tick >= closing_tick => :roster_request
-    :fixed(chosen) if chosen.contributors.size >= @setup.minimum =>
-      :sum_request(chosen.contributors)
-    else => none
+    :gathering => tick >= closing_tick
+    // A roster that's asked for at the last tick would come too late for its collector to join.
+    :fixed(_) => @is_recruiting(tick) and tick < last_panel_tick
+    :needs_everyone | :gave_up => false
   }
+}
+
+fn Analyst.ask(self, collectors: [Size], body: Body) -> List<Message> {
+  collectors.map(id => Message { round: @round, from: :analyst, to: :collector(id), body })
+}
+
+fn Analyst.owing_rosters(self) -> List<Size> {
+  claim every id: Size {
+    result.has(id) == (id < @setup.collectors and @rosters[id] is none)
+  }
+
+  var owing = List<Size>()
+  for id, roster in @rosters {
+    if roster is none { owing.push(id) }
+  }
+
+  owing
+}
+
+fn Analyst.owing_verdicts(self) -> List<Size> {
+  claim every id: Size {
+    result.has(id) == (id < @setup.collectors and @relies_on(id) and @verdicts[id] is none)
+  }
+
+  var owing = List<Size>()
+  for id, verdict in @verdicts {
+    if verdict is none and @relies_on(id) { owing.push(id) }
+  }
+
+  owing
 }
 
 pub fn Analyst.receive(edit self, message: Message) {
@@ -205,7 +204,7 @@ pub fn Analyst.outcome(self) -> Outcome {
   match @stage {
     :needs_everyone => @outcome_from_everyone()
     :fixed(chosen) => @outcome_from_panel(chosen)
-    :gathering | :gave_up => :no_quorum(@unheard())
+    :gathering | :gave_up => :no_quorum(@owing_rosters())
   }
 }
 
@@ -229,12 +228,12 @@ fn Analyst.outcome_from_everyone(self) -> Outcome {
   // One refusal is enough to know why the round failed, even if other collectors are silent.
   for heard in @verdicts {
     if heard is some(verdict)
-        and (verdict.sum is none or verdict.contributors.size < @setup.minimum) {
+        and (verdict.sum is none or not @setup.is_large_enough(verdict.contributors)) {
       return :too_few(verdict.contributors)
     }
   }
 
-  if @verdicts.any(verdict => verdict is none) { return :no_verdict(@unheard()) }
+  if @verdicts.any(verdict => verdict is none) { return :no_verdict(@owing_verdicts()) }
   first = @verdicts[0] else panic("every verdict is in")
   if @verdicts.any(verdict => verdict?.contributors != first.contributors) { return :lists_differ }
   sums = @verdicts.map(verdict => verdict?.sum else panic("every verdict has a sum"))
@@ -252,16 +251,26 @@ fn Analyst.outcome_from_panel(self, chosen: Panel) -> Outcome {
       and polynomial.is_value_at_zero(total, @sums())
   }
 
-  if chosen.contributors.size < @setup.minimum { return :too_few(chosen.contributors) }
-  sums = @sums_heard()
-  if sums.count(sum => sum is not none) < @setup.sums_needed() { return :no_verdict(@unheard()) }
+  if not @setup.is_large_enough(chosen.contributors) { return :too_few(chosen.contributors) }
+  if @is_short_of_sums() { return :no_verdict(@owing_verdicts()) }
   if @verdicts.any(
     heard => heard is some(verdict) and verdict.contributors != chosen.contributors
   ) {
     return :lists_differ
   }
 
-  :published(chosen.contributors, polynomial.recover(sums))
+  :published(chosen.contributors, polynomial.recover(@sums_heard()))
+}
+
+// The rest is the terms that the claims use. They're kept apart from the code that they check, even
+// where they look like it, so that one slip can't change both.
+
+pub spec fn Analyst.has_enough_rosters(self) -> Bool {
+  @rosters.count(roster => roster is not none) >= @setup.sums_needed()
+}
+
+pub spec fn Analyst.has_enough_sums(self) -> Bool {
+  @sums().count(sum => sum is not none) >= @setup.sums_needed()
 }
 
 pub spec fn Analyst.sums(self) -> [Share?] { @verdicts.map(verdict => verdict?.sum) }
@@ -270,27 +279,37 @@ pub spec fn is_sum_for(heard: Verdict?, contributors: [Size]) -> Bool {
   heard is some(verdict) and verdict.contributors == contributors and verdict.sum is not none
 }
 
-// The collectors that owe it an answer.
-fn Analyst.unheard(self) -> List<Size> {
-  claim every id: Size {
-    result.has(id) == (id < @setup.collectors and @is_owed_by(id))
+pub spec fn Analyst.may_ask(self, body: Body) -> Bool {
+  match @stage {
+    :needs_everyone => body is :verdict_request
+    :gathering => body is :roster_request
+    :fixed(chosen) =>
+      body is :roster_request or (body is :sum_request(listed) and listed == chosen.contributors)
+    :gave_up => false
   }
-
-  var collectors = List<Size>()
-  for id in 0..@setup.collectors {
-    if @is_owed_by(id) { collectors.push(id) }
-  }
-
-  collectors
 }
 
-fn Analyst.is_owed_by(self, id: Size) -> Bool {
-  proved require id < @setup.collectors
-  claim never panics
+// After a turn that began without a panel. It fixes one as soon as it may, and only gives up at its
+// last chance.
+pub spec fn Analyst.has_decided_on_time(self, tick: Int) -> Bool {
+  (@stage is :fixed(_)) == (tick >= asking_tick and @has_enough_rosters())
+    and (@stage is :gave_up) == (tick >= last_panel_tick and not @has_enough_rosters())
+    and if @stage is :fixed(chosen) { chosen.is_newly_fixed(@rosters, tick) }
+}
 
-  match @stage {
-    :needs_everyone => @verdicts[id] is none
-    :gathering | :gave_up => @rosters[id] is none
-    :fixed(chosen) => chosen.collectors.has(id) and @verdicts[id] is none
+// After a turn that began with the panel `was`. While a panel with enough phones is short of sums,
+// just those that may join it do. Any other that has given a roster is turned away, and none is at
+// any other time after the fixing.
+pub spec fn Analyst.has_admitted_rightly(self, was: Panel, tick: Int) -> Bool {
+  is_open = was.fixed_at < tick <= last_panel_tick
+    and was.contributors.size >= @setup.minimum
+    and not @has_enough_sums()
+  admits_rightly = every id: Size {
+    @relies_on(id) == (was.collectors.has(id) or (is_open and was.may_gain(id, @rosters)))
+  }
+
+  admits_rightly and @stage is :fixed(now) and every id, roster in @rosters {
+    (now.left_out[id] is not none)
+      == (was.left_out[id] is not none or (is_open and roster is not none and not @relies_on(id)))
   }
 }

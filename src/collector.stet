@@ -153,7 +153,7 @@ fn verdict_for(take contributors: List<Size>, held: Map<Size, Share>, setup: Set
   claim result.contributors == contributors and is_sum_of(result, held, setup)
   claim (result.sum is not none) == (contributors.size >= setup.minimum)
 
-  if contributors.size < setup.minimum { return Verdict { contributors, sum: none } }
+  if not setup.is_large_enough(contributors) { return Verdict { contributors, sum: none } }
   parts = contributors.map(phone => held[phone])
   sum = if setup.quorum is none { shares.add_up(parts) } else { polynomial.add_up(parts) }
   Verdict { contributors, sum }

@@ -109,7 +109,7 @@ pub fn Panel.choose(rosters: [Roster?], setup: Setup, tick: Int) -> Panel? {
     invariant is_increasing(collectors) and collectors.size >= setup.sums_needed()
 
     contributors = phones_on_all(collectors.map(id => rosters[id]), setup.phones)
-    if collectors.size == setup.sums_needed() or contributors.size >= setup.minimum {
+    if collectors.size == setup.sums_needed() or setup.is_large_enough(contributors) {
       return Panel { collectors, contributors, fixed_at: tick, left_out }
     }
 

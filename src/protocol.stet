@@ -35,6 +35,9 @@ pub fn Setup.sums_needed(self) -> Size { @quorum else @collectors }
 
 pub fn Setup.masks_per_phone(self) -> Size { @sums_needed() - 1 }
 
+// Whether a sum or a total may be released for these phones.
+pub fn Setup.is_large_enough(self, group: [Size]) -> Bool { group.size >= @minimum }
+
 // Where masks, shares and sums wrap around.
 pub fn Setup.modulus(self) -> Modulus {
   if @quorum is none { shares.modulus } else { prime }
