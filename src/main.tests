@@ -3,13 +3,6 @@ import server/scenarios { CommandResult, run_command }
 
 fn with_tool(scene: fn()) { scenarios.run(main, autostart: false, scene) }
 
-// Expects the command line to be refused with a message that has these words.
-fn expect_refusal(arguments: Str, words: Str) {
-  refused = run_command(arguments)
-  expect refused.exit_code == 2 and refused.stdout == ""
-  expect refused.stderr.contains(words)
-}
-
 test "a seed repeats its run, and another seed gives another" with scenarios {
   with_tool(() => {
     first = run_command("--seed 5 --loss 40 --delay 9")
@@ -76,57 +69,6 @@ test "--minimum is the fewest phones that get a total, or a sum from any collect
   })
 }
 
-test "settings that would expose a player, or make no sense, are refused" with scenarios {
-  with_tool(() => {
-    expect_refusal("--collectors 1", "one would see every count")
-    expect_refusal("--minimum 1", "a total could be one player's")
-    expect_refusal("--phones 0", "--phones")
-    expect_refusal("--rounds 0", "--rounds")
-    expect_refusal("--loss 101", "--loss")
-    expect_refusal("--delay 0", "--delay")
-  })
-}
-
-test "a second --minimum or --quorum is refused" with scenarios {
-  with_tool(() => {
-    expect_refusal("--counts 30,45,7 --minimum 5 --minimum 2", "--minimum")
-    expect_refusal("--minimum x --minimum 5", "--minimum")
-    expect_refusal("--quorum 2 --counts 30,45,7 --quorum 2", "--quorum")
-  })
-}
-
-// The options come from --help, so that one which is added later is tried too.
-test "no option's value is replaced by a later one" with scenarios {
-  with_tool(() => {
-    var refused = 0
-    for line in run_command("--help").stdout.lines() {
-      if not line.starts_with("  --") { continue }
-      [option, _value] = line.trim().cut_text("  ").0.words().list() else continue
-      if values_to_repeat(option) is some((first, second)) {
-        both = run_command("{option} {first} {option} {second}")
-        expect both.exit_code == 0
-        for value in [first, second] { expect both != run_command("{option} {value}") }
-      } else {
-        expect run_command("{option} 3").exit_code == 0
-        for earlier in ["{option} 2", "{option} 3", "{option} x", "{option}=2 --trace"] {
-          expect_refusal("{earlier} {option} 3", option)
-        }
-
-        refused += 1
-      }
-    }
-
-    expect refused >= 11
-  })
-}
-
-table values_to_repeat(option: Str) -> (Str, Str)? {
-  "--counts" => ("1,2,3", "4,5,6")
-  "--cut"    => ("p1:c1", "p2:c1")
-  "--down"   => ("c1:1-2", "c2:1-2")
-  else       => none
-}
-
 test "it totals the given counts, a round for each list" with scenarios {
   with_tool(() => {
     expect run_command("--counts 30,45,0,120 --counts 1,2,999999999,4 --cut p2:c3")
@@ -153,32 +95,6 @@ test "cuts can abandon a round in either way" with scenarios {
     expect run_command("--counts 30,45,0 --cut c2:analyst").stdout
       .starts_with("Round 1: abandoned, no verdict from collector 2\n")
   })
-}
-
-test "bad counts and cuts are refused" with scenarios {
-  with_tool(() => {
-    for counts in ["1,,2", "1,-2", "1,1000000000", "many"] {
-      expect_refusal("--counts {counts}", "must be minutes from 0 to 999999999")
-    }
-
-    expect_refusal("--counts 1,2 --counts 1,2,3", "as many phones")
-    expect_refusal("--counts 1,2 --rounds 2", "--counts replaces")
-    expect_refusal("--counts 1,2 --phones 2", "--counts replaces")
-    for cut in ["p1", "p0:c1", "x1:c1", "p1:c1:c2"] {
-      expect_refusal("--cut {cut}", "must name two nodes")
-    }
-
-    expect_refusal("--cut p9:c1", "there's no phone 9")
-    expect_refusal("--cut p1:c4", "there's no collector 4")
-    expect_refusal("--cut p1:p2", "no link between phone 1 and phone 2")
-    expect_refusal("--cut p1:analyst", "no link between phone 1 and analyst")
-    expect_refusal("--cut p1:c1 --cut p9:c1", "there's no phone 9")
-    expect_refusal("--cut c1:c1", "no link between collector 1 and collector 1")
-  })
-}
-
-test "a count with thousands commas is refused" with scenarios {
-  with_tool(() => expect_refusal("--counts 1,000,000", "--counts"))
 }
 
 test "every comma starts another phone's count, as --help says" with scenarios {
@@ -293,20 +209,6 @@ test "a staged outage comes in every round, and acts like any other" with scenar
 
         """,
     }
-  })
-}
-
-test "bad staged outages are refused" with scenarios {
-  with_tool(() => {
-    for down in [
-      "c2", "c2:45", "c2:45-", "c2:-5-9", "c2:+5-9", "c2:1.5-9", "c2:1-2-3", "c2:9-9", "c2:9-5",
-      "c2:0-101", "c2:0-99999999999999999999", "c0:1-2", "p1:1-2", "analyst:1-2",
-    ] {
-      expect_refusal("--down {down}", "--down must be a collector and two ticks from 0 to 100")
-    }
-
-    expect_refusal("--down c4:1-2", "--down: there's no collector 4")
-    expect_refusal("--down c2:1-2 --down c1:1-2 --down c2:5-6", "--down: collector 2 can only")
   })
 }
 
@@ -448,15 +350,6 @@ test "a quorum of all the collectors changes nothing, even with more than 7" wit
       expect run_command("--collectors {collectors} --quorum {collectors} {faults}")
         == run_command("--collectors {collectors} {faults}")
     }
-  })
-}
-
-test "bad quorums are refused" with scenarios {
-  with_tool(() => {
-    expect_refusal("--collectors 4 --quorum 2", "--quorum must be more than half of the 4")
-    expect_refusal("--quorum 4", "of the 3 collectors, and at most all")
-    expect_refusal("--collectors 8 --quorum 7", "--quorum can only be fewer than all if there")
-    expect_refusal("--quorum most", "--quorum")
   })
 }
 

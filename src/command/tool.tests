@@ -14,3 +14,10 @@ pub fn output_of(arguments: Str) -> Text {
   expect ended.exit_code == 0 and ended.stderr == ""
   ended.stdout.strip_suffix("\n") else panic("every line ends with a newline")
 }
+
+// Expects the command line to be refused with a message that has these words.
+pub fn expect_refusal(arguments: Str, words: Str) {
+  refused = run_tool(arguments)
+  expect refused.exit_code == 2 and refused.stdout == ""
+  expect refused.stderr.contains(words)
+}
