@@ -72,7 +72,7 @@ pub fn Analyst.keeps_rosters(self) -> Bool { @stage is :gathering | :fixed(_) }
 
 // Whether it wants this collector's verdict, and so excludes a phone that missed it.
 pub fn Analyst.relies_on(self, id: Size) -> Bool {
-  @stage is :needs_everyone or (@stage is :fixed(chosen) and chosen.collectors.has(id))
+  @stage is :needs_everyone or (@stage is :fixed(chosen) and chosen.has(id))
 }
 
 // It first fixes or adds to its panel, if it's time, and then asks for what it still lacks.
@@ -305,11 +305,12 @@ pub spec fn Analyst.has_admitted_rightly(self, was: Panel, tick: Int) -> Bool {
     and was.contributors.size >= @setup.minimum
     and not @has_enough_sums()
   admits_rightly = every id: Size {
-    @relies_on(id) == (was.collectors.has(id) or (is_open and was.may_gain(id, @rosters)))
+    @relies_on(id) == (was.has(id) or (is_open and was.may_gain(id, @rosters)))
   }
 
   admits_rightly and @stage is :fixed(now) and every id, roster in @rosters {
-    (now.left_out[id] is not none)
-      == (was.left_out[id] is not none or (is_open and roster is not none and not @relies_on(id)))
+    (now.standings[id] is :left_out(_))
+      == (was.standings[id] is :left_out(_)
+        or (is_open and roster is not none and not @relies_on(id)))
   }
 }

@@ -6,6 +6,7 @@ import random { Rng }
 import ./analyst { Analyst, Outcome, Stage }
 import ./collector { Collector }
 import ./masks { Dealer, nth_draw }
+import ./panel { Standing }
 import ./phone { Phone }
 import ./polynomial { Curve, Position, height, wrapped }
 import ./protocol { Message, Node, Roster, Setup, Verdict, closing_tick, is_increasing }

@@ -1,7 +1,7 @@
 // A roster is written as its phones' ids, and "-" is one that hasn't come. The minimum is 3.
 fn panel_for(written: Str, quorum: Size) -> (List<Size>, List<Size>)? {
   panel = try choose_from(written, quorum)
-  (panel.collectors, panel.contributors)
+  (panel.members(), panel.contributors)
 }
 
 fn choose_from(written: Str, quorum: Size) -> Panel? {
@@ -44,8 +44,8 @@ test "it goes by the rosters' lengths, even if another panel would have had enou
 test "every late collector joins, once and in order, and brings no phones of its own" {
   var panel = choose_from("- 012 - 012 0123", 3) else panic("three rosters are in")
   for tick in [70, 75] { panel.admit(read_rosters("012345 012 012 012 0123"), tick) }
-  expect panel.collectors == [0, 1, 2, 3, 4] and panel.contributors == [0, 1, 2]
-  expect panel.joinings == [Joining { collector: 0, tick: 70 }, Joining { collector: 2, tick: 70 }]
+  expect panel.members() == [0, 1, 2, 3, 4] and panel.contributors == [0, 1, 2]
+  expect panel.standings == [70, 60, 70, 60, 60].map(tick => Standing.member(tick))
 }
 
 test "a late collector that lacks a contributor stays out, even if enough phones would be left" {
@@ -55,7 +55,8 @@ test "a late collector that lacks a contributor stays out, even if enough phones
   (roster, lacked) = each(cases)
   for tick in [70, 75] {
     panel.admit(read_rosters("0123 0123 {roster}"), tick)
-    expect panel == Panel { ..fixed, left_out: [none, none, :came_late(lacked)] }
+    expect panel
+      == Panel { ..fixed, standings: [:member(60), :member(60), :left_out(:came_late(lacked))] }
   }
 }
 
@@ -63,12 +64,20 @@ test "a collector that was left out stays out, even if it has every contributor"
   rosters = "0123 0124 0125 345 012"
   var panel = choose_from(rosters, 3) else panic("every roster is in")
   panel.admit(read_rosters(rosters), 70)
-  expect panel.collectors == [0, 1, 2] and panel.contributors == [0, 1, 2]
+  expect panel.members() == [0, 1, 2] and panel.contributors == [0, 1, 2]
 }
 
 test "those left out at the fixing keep that reason, with their rosters' sizes" {
   rosters = "01 0123 - 0123 5 0123 0123"
   var panel = choose_from(rosters, 4) else panic("six rosters are in")
   panel.admit(read_rosters(rosters), 70)
-  expect panel.left_out == [:short_roster(2), none, none, none, :short_roster(1), none, none]
+  expect panel.standings == [
+    :left_out(:short_roster(2)),
+    :member(60),
+    :undecided,
+    :member(60),
+    :left_out(:short_roster(1)),
+    :member(60),
+    :member(60),
+  ]
 }

@@ -11,9 +11,9 @@ pub fn round_lines(ended: RoundResult, setup: Setup) -> List<Text> {
   }
 
   if ended.panel is some(panel) {
-    lines.push("  panel: {numbered("collector", panel.collectors)}")
-    for id, shortfall in panel.left_out {
-      if shortfall is some(reason) { lines.push(left_out_line(id, reason, setup)) }
+    lines.push("  panel: {numbered("collector", panel.members())}")
+    for id, standing in panel.standings {
+      if standing is :left_out(reason) { lines.push(left_out_line(id, reason, setup)) }
     }
   }
 

@@ -173,13 +173,12 @@ fn Simulation.record_panel_changes(edit self, tick: Int) {
   edit events = @events else return
   :fixed(chosen) = @nodes.analyst.stage else return
   if chosen.fixed_at == tick {
-    events.push(Event { tick, step: :fixing(chosen.collectors, chosen.contributors) })
+    events.push(Event { tick, step: :fixing(chosen.members(), chosen.contributors) })
+    return
   }
 
-  for joining in chosen.joinings {
-    if joining.tick == tick {
-      events.push(Event { tick, step: :joining(joining.collector) })
-    }
+  for id, standing in chosen.standings {
+    if standing == :member(tick) { events.push(Event { tick, step: :joining(id) }) }
   }
 }
 

@@ -1,5 +1,6 @@
+import ./helpers { joinings_of }
 import ./network { Link, Percent }
-import ./panel { Joining, Shortfall }
+import ./panel { Standing }
 import ./protocol { Body }
 import ./shares { Share, modulus }
 
@@ -325,23 +326,29 @@ fn who_reached(ended: RoundResult, setup: Setup, collectors: [Size]) -> List<Siz
   phones.filter(phone => collectors.all(id => has_reached(ended, phone, id)))
 }
 
+fn members_of(chosen: Panel) -> List<Size> {
+  List
+    .filled_by(chosen.standings.size, id => Size(id))
+    .filter(id => chosen.standings[id] is :member(_))
+}
+
 fn model_panel(ended: RoundResult, setup: Setup, quorum: Int) -> Panel? {
   for tick in 60..=95 by 5 {
     heard = heard_by(ended, tick, body => body is :roster(_))
     if heard.size < quorum { continue }
     var ranked = heard.sorted_by(id => (-who_reached(ended, setup, [id]).size, id))
-    var left_out: List<Shortfall?> = List.filled(setup.collectors, none)
+    var standings = List.filled(setup.collectors, Standing.undecided)
     while ranked.size > quorum and who_reached(ended, setup, ranked).size < setup.minimum {
       last = ranked.remove(ranked.size - 1)
-      left_out[last] = :short_roster(who_reached(ended, setup, [last]).size)
+      standings[last] = :left_out(:short_roster(who_reached(ended, setup, [last]).size))
     }
 
+    for id in ranked { standings[id] = :member(tick) }
     contributors = who_reached(ended, setup, ranked)
-    var chosen = Panel { collectors: ranked.sorted(), contributors, fixed_at: tick, left_out }
+    var chosen = Panel { standings, contributors, fixed_at: tick }
     if contributors.size < setup.minimum { return chosen }
     model_latecomers(ended, quorum, edit chosen)
-    collectors = (ranked + chosen.joinings.map(joining => joining.collector)).sorted()
-    return Panel { ..chosen, collectors, contributors: who_reached(ended, setup, collectors) }
+    return Panel { ..chosen, contributors: who_reached(ended, setup, members_of(chosen)) }
   }
 
   none
@@ -354,10 +361,10 @@ fn model_latecomers(ended: RoundResult, quorum: Int, edit chosen: Panel) {
     for id in heard_by(ended, tick, body => body is :roster(_)) {
       if earlier.has(id) { continue }
       lacked = chosen.contributors.filter(phone => not has_reached(ended, phone, id))
-      if lacked.is_empty() {
-        chosen.joinings.push(Joining { collector: id, tick })
+      chosen.standings[id] = if lacked.is_empty() {
+        :member(tick)
       } else {
-        chosen.left_out[id] = :came_late(lacked)
+        :left_out(:came_late(lacked))
       }
     }
   }
@@ -372,9 +379,10 @@ fn expect_as_modeled(ended: RoundResult, setup: Setup, quorum: Int, minutes: [Mi
     return
   }
 
+  expect chosen.members() == members_of(chosen)
   var excluded = List<Exclusion>()
   for phone in 0..setup.phones {
-    missed = chosen.collectors.filter(id => not has_reached(ended, phone, id))
+    missed = members_of(chosen).filter(id => not has_reached(ended, phone, id))
     if not missed.is_empty() { excluded.push(Exclusion { phone, missed }) }
   }
 
@@ -384,7 +392,7 @@ fn expect_as_modeled(ended: RoundResult, setup: Setup, quorum: Int, minutes: [Mi
     == if chosen.contributors.size < setup.minimum {
       Outcome.too_few(chosen.contributors)
     } else if answered.size < quorum {
-      Outcome.no_verdict(chosen.collectors.filter(id => not answered.has(id)))
+      Outcome.no_verdict(members_of(chosen).filter(id => not answered.has(id)))
     } else {
       Outcome.published(chosen.contributors, chosen.contributors.sum(phone => minutes[phone]))
     }
@@ -438,18 +446,18 @@ test "late collectors join as the model says, and a round's sums are still for o
         }
       }
 
-      for joining in chosen.joinings { ticks.add(joining.tick) }
-      if ended.outcome is :published(_, _) and not chosen.joinings.is_empty() { rescued += 1 }
+      for joining in joinings_of(chosen) { ticks.add(joining.tick) }
+      if ended.outcome is :published(_, _) and not joinings_of(chosen).is_empty() { rescued += 1 }
       if ended.outcome is :no_verdict(_)
           and heard_by(ended, 95, body => body is :roster(_)).has(0)
-          and not chosen.collectors.has(0) {
+          and not chosen.has(0) {
         kept_out += 1
       }
 
       for id in heard_by(ended, 100, body => body is :roster(_)) {
         if chosen.contributors.all(phone => has_reached(ended, phone, id)) { continue }
-        if chosen.left_out[id] is some(:came_late(_)) { came_late += 1 }
-        if chosen.left_out[id] is none { unneeded += 1 }
+        if chosen.standings[id] is :left_out(:came_late(_)) { came_late += 1 }
+        if chosen.standings[id] is :undecided { unneeded += 1 }
       }
     }
   }

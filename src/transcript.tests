@@ -1,6 +1,6 @@
 import ./downtime { Risks }
+import ./helpers { Joining, joinings_of }
 import ./network { Faults }
-import ./panel { Joining }
 import ./protocol { Verdict }
 import ./simulation { Simulation }
 
@@ -148,7 +148,7 @@ test "a joining is shown after its tick's arrivals, and before its collector is 
   for _ in 0..100 {
     ended = world.run_round(minutes, is_traced: true)
     lines = round_lines(ended, minutes, world.nodes.phones, setup)
-    joinings = ended.panel?.joinings else continue
+    joinings = joinings_of(ended.panel else continue)
     expect lines.filter(line => line.contains("joins")) == joinings.map(joining_line)
     for joining in joinings {
       place = lines.find(joining_line(joining)) else panic("it's shown")

@@ -97,7 +97,8 @@ proof fn lists_who_reached_panel(cluster: Cluster, listed: [Size]) {
   claim every phone in listed { phone < cluster.phones.size }
 
   if cluster.analyst.stage is :fixed(chosen) {
-    prove every phone in listed { cluster.collectors[chosen.collectors[0]].held.has(phone) }
+    first = chosen.standings.find_where(standing => standing is :member(_)) else 0
+    prove every phone in listed { cluster.collectors[first].held.has(phone) }
   }
 }
 
@@ -109,20 +110,22 @@ proof fn someone_is_silent(cluster: Cluster) {
       and chosen.contributors.size >= cluster.setup.minimum {
     heard == verdicts.count(verdict => verdict is not none)
       and (heard >= cluster.setup.sums_needed()
-        or any id in chosen.collectors { verdicts[id] is none })
+        or any id, verdict in verdicts { chosen.has(id) and verdict is none })
   }
 
   if cluster.analyst.stage is :fixed(chosen) and chosen.contributors.size >= cluster.setup.minimum {
     prove every verdict in verdicts { (verdict is none) == (verdict?.sum is none) }
-    if every id in chosen.collectors { verdicts[id] is not none } {
-      count_heard(chosen.collectors, verdicts)
+    if every id, verdict in verdicts { not chosen.has(id) or verdict is not none } {
+      count_heard(chosen.standings, verdicts)
     }
   }
 }
 
-proof fn count_heard(ids: [Size], verdicts: [Verdict?]) {
-  require is_increasing(ids), every id in ids { verdicts.get(id) is some(some(_)) }
-  claim verdicts.count(verdict => verdict is not none) >= ids.size
+proof fn count_heard(standings: [Standing], verdicts: [Verdict?]) {
+  require standings.size == verdicts.size
+  require every id, standing in standings { standing is not :member(_) or verdicts[id] is not none }
+  claim verdicts.count(verdict => verdict is not none) >= panel.count_members(standings)
 
-  if ids.last() is some(last) { count_heard(ids[..ids.size - 1], verdicts[..last]) }
+  last = standings.size - 1
+  if last >= 0 { count_heard(standings[..last], verdicts[..last]) }
 }
