@@ -1,6 +1,9 @@
 // What the tests of several modules share.
 import ./panel { Panel }
 
+// The ids of this many phones or collectors.
+pub fn ids_below(count: Size) -> List<Size> { List.filled_by(count, id => Size(id)) }
+
 pub data Joining { tick: Int, collector: Size }
 
 // The members that came after the fixing, in the order that they joined.

@@ -1,4 +1,5 @@
 import ./downtime { Outage }
+import ./helpers { ids_below }
 
 test numbered {
   "phone", []                           => "no phones"
@@ -9,7 +10,7 @@ test numbered {
 
 test "any group of ten phones can be read back from how it's named" {
   for members in 1..1024 {  // a bit for each phone
-    ids = List.filled_by(10, id => Size(id)).filter(id => ((members >> id) & 1) == 1)
+    ids = ids_below(10).filter(id => ((members >> id) & 1) == 1)
     var named = List<Size>()
     for word in numbered("phone", ids).replace(",", "").words().list()[1..] {
       (first, last) = word.cut('-')

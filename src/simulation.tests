@@ -1,7 +1,6 @@
-import ./helpers { joinings_of }
+import ./helpers { ids_below, joinings_of }
+import ./model { expect_as_modeled, has_reached, is_out, rosters_by, ticks_to_spare }
 import ./network { Link, Percent }
-import ./panel { Standing }
-import ./protocol { Body }
 import ./shares { Share, modulus }
 
 type FewMinutes = List<Minutes> where 1 <= it.size <= 6
@@ -41,7 +40,7 @@ test "short delays and duplicates exclude nobody" (
 ) {
   setup = Setup { phones: minutes.size, collectors, minimum }
   var simulation = Simulation.new(setup, Faults { duplicates, max_delay: 15 }, Risks {}, seed)
-  everyone = List.filled_by(minutes.size, phone => Size(phone))
+  everyone = ids_below(minutes.size)
   expect simulation.run_round(minutes).outcome
     == if minutes.size < minimum {
       Outcome.too_few(everyone)
@@ -81,7 +80,7 @@ test "under any faults, a total is exact, and each phone is either counted or ex
     :published(contributors, total) = outcome else continue
     expect total == contributors.sum(phone => played[phone])
     expect (contributors + excluded.map(exclusion => exclusion.phone)).sorted()
-      == List.filled_by(played.size, phone => Size(phone))
+      == ids_below(played.size)
   }
 }
 
@@ -166,86 +165,6 @@ test "no two uses of chance get the same numbers" (seed: Int) {
   }
 }
 
-// What follows is a plain model of a round, from NOTES.md. It knows only the trace and the outages,
-// and has its own copy of the timetable.
-fn is_out(ended: RoundResult, node: Node, tick: Int) -> Bool {
-  node is :collector(id)
-    and ended.outages.get(id) is some(outage)
-    and outage.from <= tick < outage.until
-}
-
-fn closes_at(ended: RoundResult, node: Node) -> Int {
-  var tick = 40
-  while is_out(ended, node, tick) { tick += 5 }
-  tick
-}
-
-// The event's message, if it arrived and is from this round.
-fn arrival(ended: RoundResult, event: Event) -> Message? {
-  :message(message, fate) = event.step else return none
-  if fate is :lost(_) or message.round != ended.round { none } else { message }
-}
-
-// The ticks that the phone's first share had to spare. It's negative if the share was too late.
-fn ticks_to_spare(ended: RoundResult, phone: Size, collector: Size) -> Int? {
-  first = try ended.events.first_where(
-    event => arrival(ended, event) is some(message)
-      and message.from == :phone(phone)
-      and message.to == :collector(collector)
-  )
-
-  closes_at(ended, :collector(collector)) - first.tick
-}
-
-test "a phone is counted just if the trace shows its shares reaching every collector in time" {
-  minutes: List<Minutes> = [1, 20, 300, 4000, 50_000]
-  faults = Faults { loss: 45, duplicates: 20, max_delay: 18 }
-  var margins = Set<Int>(), published = 0, too_few = 0
-  for seed in 0..150 {
-    setup = Setup { phones: 5, collectors: 2 + seed % 2, minimum: 2 + seed / 2 % 4 }
-    var simulation = Simulation.new(setup, faults, Risks { dropouts: 10, outages: 40 }, seed)
-    for _ in 0..3 {
-      ended = simulation.run_round(minutes, is_traced: true)
-      var counted = List<Size>(), excluded = List<Exclusion>()
-      for phone in 0..setup.phones {
-        var missed = List<Size>()
-        for collector in 0..setup.collectors {
-          margin = ticks_to_spare(ended, phone, collector)
-          if margin is some(ticks) { margins.add(ticks) }
-          if not (margin is some(ticks) and ticks >= 0) { missed.push(collector) }
-        }
-
-        if missed.is_empty() {
-          counted.push(phone)
-        } else {
-          excluded.push(Exclusion { phone, missed })
-        }
-      }
-
-      expect ended.excluded == excluded
-      expect ended.outcome == model_outcome(ended, setup, counted, minutes)
-      if ended.outcome is :published(_, _) { published += 1 }
-      if ended.outcome is :too_few(_) { too_few += 1 }
-    }
-  }
-
-  // Rounds ended in each way, and shares came just in time and just too late.
-  expect published >= 10 and too_few >= 10 and published + too_few <= 440
-  expect margins.has_all(Set.of([-1, 0, 1]))
-}
-
-fn model_outcome(ended: RoundResult, setup: Setup, counted: [Size], minutes: [Minutes]) -> Outcome {
-  heard = ended.events
-    .filter_map(event => arrival(ended, event))
-    .filter(message => message.to is :analyst)
-  silent = List
-    .filled_by(setup.collectors, id => Size(id))
-    .filter(id => not heard.any(message => message.from == :collector(id)))
-  if counted.size < setup.minimum and not heard.is_empty() { return :too_few(counted) }
-  if not silent.is_empty() { return :no_verdict(silent) }
-  :published(counted, counted.sum(phone => minutes[phone]))
-}
-
 test "an unanswered node asks every 5 ticks, in its own part of the round, unless it's down" (
   seed: Int,
 ) {
@@ -289,7 +208,7 @@ test "whichever collectors are lost, early or late, a round gets through just if
   lost_at = each(0, 50)
   for quorum in collectors / 2 + 1..collectors {
     for group in 0..1 << collectors {  // a bit for each collector
-      lost = List.filled_by(collectors, id => Size(id)).filter(id => ((group >> id) & 1) == 1)
+      lost = ids_below(collectors).filter(id => ((group >> id) & 1) == 1)
       risks = Risks { staged: Map.of(lost, id => (id, Outage { from: lost_at, until: 100 })) }
       setup = Setup { ..four_phones, collectors, quorum }
       var simulation = Simulation.new(setup, Faults {}, risks, group)
@@ -305,97 +224,30 @@ test "whichever collectors are lost, early or late, a round gets through just if
   }
 }
 
-// What follows is the same kind of model for a round with a quorum.
-fn heard_by(ended: RoundResult, tick: Int, is_wanted: fn(Body) -> Bool) -> List<Size> {
-  var heard = Set<Size>()
-  for event in ended.events {
-    if event.tick > tick { continue }
-    Message { from, to, body, .. } = arrival(ended, event) else continue
-    if to is :analyst and from is :collector(id) and is_wanted(body) { _ = heard.add(id) }
-  }
-
-  heard.keys().sorted()
-}
-
-fn has_reached(ended: RoundResult, phone: Size, collector: Size) -> Bool {
-  ticks_to_spare(ended, phone, collector) is some(ticks) and ticks >= 0
-}
-
-fn who_reached(ended: RoundResult, setup: Setup, collectors: [Size]) -> List<Size> {
-  phones = List.filled_by(setup.phones, phone => Size(phone))
-  phones.filter(phone => collectors.all(id => has_reached(ended, phone, id)))
-}
-
-fn members_of(chosen: Panel) -> List<Size> {
-  List
-    .filled_by(chosen.standings.size, id => Size(id))
-    .filter(id => chosen.standings[id] is :member(_))
-}
-
-fn model_panel(ended: RoundResult, setup: Setup, quorum: Int) -> Panel? {
-  for tick in 60..=95 by 5 {
-    heard = heard_by(ended, tick, body => body is :roster(_))
-    if heard.size < quorum { continue }
-    var ranked = heard.sorted_by(id => (-who_reached(ended, setup, [id]).size, id))
-    var standings = List.filled(setup.collectors, Standing.undecided)
-    while ranked.size > quorum and who_reached(ended, setup, ranked).size < setup.minimum {
-      last = ranked.remove(ranked.size - 1)
-      standings[last] = :left_out(:short_roster(who_reached(ended, setup, [last]).size))
-    }
-
-    for id in ranked { standings[id] = :member(tick) }
-    contributors = who_reached(ended, setup, ranked)
-    var chosen = Panel { standings, contributors, fixed_at: tick }
-    if contributors.size < setup.minimum { return chosen }
-    model_latecomers(ended, quorum, edit chosen)
-    return Panel { ..chosen, contributors: who_reached(ended, setup, members_of(chosen)) }
-  }
-
-  none
-}
-
-fn model_latecomers(ended: RoundResult, quorum: Int, edit chosen: Panel) {
-  for tick in chosen.fixed_at + 5..=95 by 5 {
-    if heard_by(ended, tick, body => body is :verdict(_)).size >= quorum { break }
-    earlier = heard_by(ended, tick - 5, body => body is :roster(_))
-    for id in heard_by(ended, tick, body => body is :roster(_)) {
-      if earlier.has(id) { continue }
-      lacked = chosen.contributors.filter(phone => not has_reached(ended, phone, id))
-      chosen.standings[id] = if lacked.is_empty() {
-        :member(tick)
-      } else {
-        :left_out(:came_late(lacked))
+test "a phone is counted just if the trace shows its shares reaching every collector in time" {
+  minutes: List<Minutes> = [1, 20, 300, 4000, 50_000]
+  faults = Faults { loss: 45, duplicates: 20, max_delay: 18 }
+  var margins = Set<Int>(), published = 0, too_few = 0
+  for seed in 0..150 {
+    setup = Setup { phones: 5, collectors: 2 + seed % 2, minimum: 2 + seed / 2 % 4 }
+    var simulation = Simulation.new(setup, faults, Risks { dropouts: 10, outages: 40 }, seed)
+    for _ in 0..3 {
+      ended = simulation.run_round(minutes, is_traced: true)
+      expect_as_modeled(ended, setup, minutes)
+      for phone in 0..setup.phones {
+        for collector in 0..setup.collectors {
+          if ticks_to_spare(ended, phone, collector) is some(ticks) { margins.add(ticks) }
+        }
       }
+
+      if ended.outcome is :published(_, _) { published += 1 }
+      if ended.outcome is :too_few(_) { too_few += 1 }
     }
   }
-}
 
-fn expect_as_modeled(ended: RoundResult, setup: Setup, quorum: Int, minutes: [Minutes]) {
-  expect ended.panel == model_panel(ended, setup, quorum)
-  chosen = ended.panel else {
-    heard = heard_by(ended, 95, body => body is :roster(_))
-    unheard = List.filled_by(setup.collectors, id => Size(id)).filter(id => not heard.has(id))
-    expect ended.outcome == :no_quorum(unheard) and ended.excluded.is_empty()
-    return
-  }
-
-  expect chosen.members() == members_of(chosen)
-  var excluded = List<Exclusion>()
-  for phone in 0..setup.phones {
-    missed = members_of(chosen).filter(id => not has_reached(ended, phone, id))
-    if not missed.is_empty() { excluded.push(Exclusion { phone, missed }) }
-  }
-
-  answered = heard_by(ended, 100, body => body is :verdict(_))
-  expect ended.excluded == excluded
-  expect ended.outcome
-    == if chosen.contributors.size < setup.minimum {
-      Outcome.too_few(chosen.contributors)
-    } else if answered.size < quorum {
-      Outcome.no_verdict(members_of(chosen).filter(id => not answered.has(id)))
-    } else {
-      Outcome.published(chosen.contributors, chosen.contributors.sum(phone => minutes[phone]))
-    }
+  // Rounds ended in each way, and shares came just in time and just too late.
+  expect published >= 10 and too_few >= 10 and published + too_few <= 440
+  expect margins.has_all(Set.of([-1, 0, 1]))
 }
 
 test "with a quorum, a round ends as the model says, under every kind of fault" {
@@ -408,7 +260,7 @@ test "with a quorum, a round ends as the model says, under every kind of fault" 
     var simulation = Simulation.new(setup, faults, Risks { dropouts: 10, outages: 40 }, seed)
     for _ in 0..3 {
       ended = simulation.run_round(minutes, is_traced: true)
-      expect_as_modeled(ended, setup, quorum, minutes)
+      expect_as_modeled(ended, setup, minutes)
       if ended.panel is some(chosen) { ticks.add(chosen.fixed_at) }
       outcomes.push(ended.outcome)
     }
@@ -437,7 +289,7 @@ test "late collectors join as the model says, and a round's sums are still for o
     var simulation = Simulation.new(setup, faults, Risks { outages: 40, staged }, seed)
     for _ in 0..2 {
       ended = simulation.run_round(minutes, is_traced: true)
-      expect_as_modeled(ended, setup, quorum, minutes)
+      expect_as_modeled(ended, setup, minutes)
       chosen = ended.panel else continue
       for event in ended.events {
         :message(message, _) = event.step else continue
@@ -448,13 +300,11 @@ test "late collectors join as the model says, and a round's sums are still for o
 
       for joining in joinings_of(chosen) { ticks.add(joining.tick) }
       if ended.outcome is :published(_, _) and not joinings_of(chosen).is_empty() { rescued += 1 }
-      if ended.outcome is :no_verdict(_)
-          and heard_by(ended, 95, body => body is :roster(_)).has(0)
-          and not chosen.has(0) {
+      if ended.outcome is :no_verdict(_) and rosters_by(ended, 95).has(0) and not chosen.has(0) {
         kept_out += 1
       }
 
-      for id in heard_by(ended, 100, body => body is :roster(_)) {
+      for id in rosters_by(ended, 100) {
         if chosen.contributors.all(phone => has_reached(ended, phone, id)) { continue }
         if chosen.standings[id] is :left_out(:came_late(_)) { came_late += 1 }
         if chosen.standings[id] is :undecided { unneeded += 1 }
