@@ -1,6 +1,7 @@
 import ./helpers { ids_below, joinings_of }
 import ./model { expect_as_modeled, has_reached, is_out, rosters_by, ticks_to_spare }
 import ./network { Link, Percent }
+import ./panel { Standing }
 import ./shares { Share, modulus }
 
 type FewMinutes = List<Minutes> where 1 <= it.size <= 6
@@ -274,47 +275,70 @@ test "with a quorum, a round ends as the model says, under every kind of fault" 
   expect outcomes.count(outcome => outcome is :no_quorum(_)) >= 10
 }
 
+// Collector 0 is late, and half the time it misses a phone. Collector 1 gives no sum.
+fn with_a_latecomer(setup: Setup, seed: Size) -> Simulation {
+  late = Outage { from: 30, until: 45 + seed % 47 }
+  staged = Map.of_pairs([(Size(0), late), (Size(1), Outage { from: 58, until: 100 })])
+  cuts: List<Link> = if seed % 2 == 0 { [Link { a: :phone(4), b: :collector(0) }] } else { [] }
+  faults = Faults { loss: 25, duplicates: 20, max_delay: 1 + seed % 7, cuts: Set.of(cuts) }
+  Simulation.new(setup, faults, Risks { outages: 40, staged }, seed)
+}
+
 test "late collectors join as the model says, and a round's sums are still for one list" {
   minutes: List<Minutes> = [1, 20, 300, 4000, 50_000]
-  var ticks = Set<Int>(), rescued = 0, kept_out = 0, came_late = 0, unneeded = 0
+  var rounds = List<RoundResult>()
   for seed in 0..300 {
     (quorum, collectors) = [(2, 3), (3, 5), (4, 7)][seed % 3]
     setup = Setup { phones: 5, collectors, minimum: 3, quorum }
-
-    // Collector 0 is late, and half the time it misses a phone. Collector 1 gives no sum.
-    late = Outage { from: 30, until: 45 + seed % 47 }
-    staged = Map.of_pairs([(Size(0), late), (Size(1), Outage { from: 58, until: 100 })])
-    cuts: List<Link> = if seed % 2 == 0 { [Link { a: :phone(4), b: :collector(0) }] } else { [] }
-    faults = Faults { loss: 25, duplicates: 20, max_delay: 1 + seed % 7, cuts: Set.of(cuts) }
-    var simulation = Simulation.new(setup, faults, Risks { outages: 40, staged }, seed)
+    var simulation = with_a_latecomer(setup, seed)
     for _ in 0..2 {
       ended = simulation.run_round(minutes, is_traced: true)
       expect_as_modeled(ended, setup, minutes)
-      chosen = ended.panel else continue
-      for event in ended.events {
-        :message(message, _) = event.step else continue
-        if message.round == ended.round and message.body is :verdict(verdict) {
-          expect verdict.contributors == chosen.contributors
-        }
-      }
-
-      for joining in joinings_of(chosen) { ticks.add(joining.tick) }
-      if ended.outcome is :published(_, _) and not joinings_of(chosen).is_empty() { rescued += 1 }
-      if ended.outcome is :no_verdict(_) and rosters_by(ended, 95).has(0) and not chosen.has(0) {
-        kept_out += 1
-      }
-
-      for id in rosters_by(ended, 100) {
-        if chosen.contributors.all(phone => has_reached(ended, phone, id)) { continue }
-        if chosen.standings[id] is :left_out(:came_late(_)) { came_late += 1 }
-        if chosen.standings[id] is :undecided { unneeded += 1 }
-      }
+      expect_verdicts_for_panels_list(ended)
+      rounds.push(ended)
     }
   }
 
   // Collectors joined at each of the seven ticks, and some couldn't though they were needed.
-  expect ticks.size == 7 and rescued >= 10 and kept_out >= 10
+  expect Set.of(rounds.flat_map(joining_ticks)).size == 7
+  expect rounds.count(was_published_after_a_joining) >= 10
+  expect rounds.count(was_short_of_sums_without_the_latecomer) >= 10
 
   // Late rosters that lacked a contributor came both while collectors could join, and afterwards.
-  expect came_late >= 10 and unneeded >= 10
+  standings = rounds.flat_map(standings_of_those_lacking_a_contributor)
+  expect standings.count(standing => standing is :left_out(:came_late(_))) >= 10
+  expect standings.count(standing => standing is :undecided) >= 10
+}
+
+fn expect_verdicts_for_panels_list(ended: RoundResult) {
+  chosen = ended.panel else return
+  for event in ended.events {
+    :message(message, _) = event.step else continue
+    if message.round == ended.round and message.body is :verdict(verdict) {
+      expect verdict.contributors == chosen.contributors
+    }
+  }
+}
+
+fn joining_ticks(ended: RoundResult) -> List<Int> {
+  chosen = ended.panel else return []
+  joinings_of(chosen).map(joining => joining.tick)
+}
+
+fn was_published_after_a_joining(ended: RoundResult) -> Bool {
+  ended.outcome is :published(_, _) and not joining_ticks(ended).is_empty()
+}
+
+// The analyst had collector 0's roster in time, but kept it off the panel.
+fn was_short_of_sums_without_the_latecomer(ended: RoundResult) -> Bool {
+  chosen = ended.panel else return false
+  ended.outcome is :no_verdict(_) and rosters_by(ended, 95).has(0) and not chosen.has(0)
+}
+
+// This covers just the collectors whose rosters reached the analyst.
+fn standings_of_those_lacking_a_contributor(ended: RoundResult) -> List<Standing> {
+  chosen = ended.panel else return []
+  rosters_by(ended, 100)
+    .filter(id => chosen.contributors.any(phone => not has_reached(ended, phone, id)))
+    .map(id => chosen.standings[id])
 }
