@@ -6,7 +6,7 @@ import ./polynomial
 import ./protocol {
   Body, Message, Roster, Setup, Verdict, asking_tick, closing_tick, last_panel_tick,
 }
-import ./shares { Share, modulus }
+import ./shares { Share, modulus_without_quorum }
 
 // How a round ends. In every case but the first, it's abandoned.
 pub type Outcome =
@@ -215,7 +215,7 @@ fn Analyst.outcome_from_everyone(self) -> Outcome {
   claim if result is :published(contributors, total) {
     contributors.size >= @setup.minimum
       and (every verdict in @verdicts { is_sum_for(verdict, contributors) })
-      and total == @verdicts.sum(verdict => verdict?.sum else 0) % modulus
+      and total == @verdicts.sum(verdict => verdict?.sum else 0) % modulus_without_quorum
   }
 
   // Silence is blamed on just the silent collectors, and only if no other has said "too few".

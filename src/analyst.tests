@@ -14,7 +14,7 @@ test "it asks until it has every sum, and then adds them up" {
   expect analyst.wake(59).is_empty()
   expect analyst.wake(60).map(message => message.to) == [:collector(0), :collector(1)]
 
-  for _ in 0..2 { analyst.hear(1, [0, 2, 4], modulus - 10) }
+  for _ in 0..2 { analyst.hear(1, [0, 2, 4], modulus_without_quorum - 10) }
   expect analyst.wake(65).map(message => message.to) == [:collector(0)]
   expect analyst.outcome() == :no_verdict([0])
 

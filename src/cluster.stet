@@ -10,7 +10,7 @@ import ./panel { Standing }
 import ./phone { Phone }
 import ./polynomial { Curve, Position, height, wrapped }
 import ./protocol { Message, Node, Roster, Setup, Verdict, closing_tick, is_increasing }
-import ./shares { Minutes, Share, modulus }
+import ./shares { Minutes, Share, modulus_without_quorum }
 
 pub type Cluster {
   pub readonly setup: Setup,
@@ -95,7 +95,7 @@ spec fn is_discreet(message: Message, setup: Setup) -> Bool {
 // all of its shares but the last.
 spec fn has_own_masks(sender: Phone, setup: Setup, origin: Rng) -> Bool {
   first = first_draw(setup, sender.round, sender.id)
-  used = if setup.quorum is none { sender.shares } else { sender.coefficients }
+  used = if setup.quorum is none { sender.shares } else { sender.quorum_masks }
   every at in 0..setup.masks_per_phone() {
     at < used.size and used[at] == nth_draw(origin, setup.modulus(), first + at)
   }
@@ -128,12 +128,12 @@ pub proof fn small_groups_learn_nothing(
   require cluster.setup.quorum is some(needed) and group.size < needed
 
   claim cluster.phones[id].splits_for_quorum(cluster.minutes[id])
-  claim polynomial.fits_as_well(cluster.minutes[id], other, cluster.phones[id].coefficients, group)
+  claim polynomial.fits_as_well(cluster.minutes[id], other, cluster.phones[id].quorum_masks, group)
 
   polynomial.shares_fit_any_count(
     cluster.minutes[id],
     other,
-    cluster.phones[id].coefficients,
+    cluster.phones[id].quorum_masks,
     group,
   )
 }

@@ -88,7 +88,7 @@ test "even if every count is the same, each collector's shares are all new and e
     for each_phone in cluster.phones {
       for collector, share in each_phone.shares {
         expect seen.add(share)
-        tenths.increment((collector, share / (modulus / 10)))
+        tenths.increment((collector, share / (modulus_without_quorum / 10)))
       }
     }
   }

@@ -3,7 +3,7 @@ import cli
 import random { Rng }
 import ./downtime { Outage, Risks }
 import ./network { Delay, Faults, Link, Percent }
-import ./polynomial { max_collectors }
+import ./polynomial { max_collectors_with_quorum }
 import ./protocol { CollectorCount, GroupSize, Node, PhoneCount, Setup, round_ticks }
 import ./shares { Minutes, max_phones }
 
@@ -109,8 +109,9 @@ fn Options.quorum_problem(self) -> LogLine? {
     return "--quorum must be more than half of the {@collectors} collectors, and at most all"
   }
 
-  if needed < @collectors and @collectors > max_collectors {
-    return "--quorum can only be fewer than all if there are at most {max_collectors} collectors"
+  most = max_collectors_with_quorum
+  if needed < @collectors and @collectors > most {
+    return "--quorum can only be fewer than all if there are at most {most} collectors"
   }
 
   none

@@ -7,10 +7,11 @@ import ./shares { Minutes, Share }
 // These shares wrap around at a prime, so that they can be divided. It's above every true total.
 pub const prime = 999_999_999_999_999_989
 
-pub const max_collectors = 7
+// `full_weights` has an entry for each of this many.
+pub const max_collectors_with_quorum = 7
 
 // Where a collector's share lies. This is the collector's number as the user sees it.
-pub type Position = Int where 1 <= it <= max_collectors
+pub type Position = Int where 1 <= it <= max_collectors_with_quorum
 
 // The value of coefficients[0] + coefficients[1] x + coefficients[2] x^2 and so on.
 pub spec fn height(coefficients: [Int], x: Int) -> Int {
@@ -26,7 +27,7 @@ pub spec fn share_at(minutes: Int, masks: [Int], x: Int) -> Int {
 // The polynomial is minutes + masks[0] x + masks[1] x^2 and so on, so it takes one more share than
 // there are masks to give the count back.
 pub fn split(minutes: Minutes, masks: [Share], collectors: Size) -> List<Share> {
-  require collectors <= max_collectors
+  require collectors <= max_collectors_with_quorum
   claim result.size == collectors
   claim every id, share in result { share == share_at(minutes, masks, id + 1) }
 
@@ -55,7 +56,7 @@ pub fn add_up(held: [Share]) -> Share {
 
 // `sums` is by collector, and at least a quorum of them have to be there.
 pub fn recover(sums: [Share?]) -> Share {
-  require sums.size <= max_collectors
+  require sums.size <= max_collectors_with_quorum
   claim is_value_at_zero(result, sums)
 
   missing = missing_positions(sums)
@@ -110,10 +111,12 @@ pub fn simplest_weights(sums: [Share?]) -> List<Int> {
 }
 
 fn missing_positions(sums: [Share?]) -> List<Position> {
-  claim if sums.size <= max_collectors { are_missing(result, sums, max_collectors) }
+  claim if sums.size <= max_collectors_with_quorum {
+    are_missing(result, sums, max_collectors_with_quorum)
+  }
 
   var missing = List<Position>()
-  for id in 0..max_collectors {
+  for id in 0..max_collectors_with_quorum {
     if sums.get(id) is not some(some(_)) { missing.push(id + 1) }
   }
 

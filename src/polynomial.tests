@@ -1,6 +1,6 @@
 import ./shares { max_minutes, max_phones }
 
-type FewMasks = List<Share> where it.size < max_collectors
+type FewMasks = List<Share> where it.size < max_collectors_with_quorum
 
 expect max_minutes * max_phones < prime
 
@@ -30,14 +30,15 @@ fn expect_any_quorum_gives(total: Int, sums: [Share], quorum: Int) {
 }
 
 test "any quorum of the shares gives the count back" (minutes: Minutes, masks: FewMasks) {
-  for collectors in masks.size + 1..=max_collectors {
+  for collectors in masks.size + 1..=max_collectors_with_quorum {
     expect_any_quorum_gives(minutes, split(minutes, masks, collectors), masks.size + 1)
   }
 }
 
 test "the total of a billion of the largest count doesn't wrap" {
   for quorum in 2..=6 {
-    parts = split(max_minutes, List.filled(quorum - 1, Share(prime - 1)), max_collectors)
+    parts =
+      split(max_minutes, List.filled(quorum - 1, Share(prime - 1)), max_collectors_with_quorum)
     sums = parts.map(share => Share(i128(share) * max_phones % prime))
     expect_any_quorum_gives(999_999_999_000_000_000, sums, quorum)
   }

@@ -1,5 +1,5 @@
 // What the nodes say to each other, and when.
-import ./polynomial { max_collectors, prime }
+import ./polynomial { max_collectors_with_quorum, prime }
 import ./shares { Modulus, Share, max_phones }
 
 // Phones and collectors are numbered from 0 here, and from 1 for the user.
@@ -29,7 +29,10 @@ pub data Setup {
   collectors: CollectorCount,
   minimum: GroupSize,
   quorum: Size? = none,  // how many collectors' sums give the total, if that's fewer than all
-} where if quorum is some(needed) { collectors / 2 < needed < collectors <= max_collectors }
+}
+  where if quorum is some(needed) {
+    collectors / 2 < needed < collectors <= max_collectors_with_quorum
+  }
 
 pub fn Setup.sums_needed(self) -> Size { @quorum else @collectors }
 
@@ -40,7 +43,7 @@ pub fn Setup.is_large_enough(self, group: [Size]) -> Bool { group.size >= @minim
 
 // Where masks, shares and sums wrap around.
 pub fn Setup.modulus(self) -> Modulus {
-  if @quorum is none { shares.modulus } else { prime }
+  if @quorum is none { shares.modulus_without_quorum } else { prime }
 }
 
 pub fn Setup.nodes(self) -> List<Node> {

@@ -1,21 +1,24 @@
-// Splits a number into shares that look random, and adds shares back up.
+// Splits a number into shares that look random, and adds shares back up, for a round without a
+// quorum. polynomial.stet does that for a round with one, and uses the same types and limits.
 
 // Shares are added as on a clock face, wrapping around at this number.
-pub const modulus = 1_000_000_000_000_000_000
+pub const modulus_without_quorum = 1_000_000_000_000_000_000
 
-// These two limits keep every true total below the modulus, so that it never wraps.
+// These two limits keep every true total below either modulus, so that it never wraps.
 pub const max_minutes = 999_999_999
 pub const max_phones = 1_000_000_000
 
 pub type Minutes = Int where 0 <= it <= max_minutes
-pub type Share = Int where 0 <= it < modulus
-pub type Modulus = Int where 1 <= it <= modulus
+
+// A quorum's prime is a little smaller, so these two fit both kinds of round.
+pub type Share = Int where 0 <= it < modulus_without_quorum
+pub type Modulus = Int where 1 <= it <= modulus_without_quorum
 
 pub fn add_up(shares: [Share]) -> Share {
-  claim result == shares.sum() % modulus
+  claim result == shares.sum() % modulus_without_quorum
 
   var total: Share = 0
-  for share in shares { total = (total + share) % modulus }
+  for share in shares { total = (total + share) % modulus_without_quorum }
 
   total
 }
@@ -23,10 +26,10 @@ pub fn add_up(shares: [Share]) -> Share {
 // The masks are random numbers, and are the first shares. The last share cancels them.
 pub fn split(minutes: Minutes, masks: [Share]) -> List<Share> {
   claim result.size == masks.size + 1 and result[..masks.size] == masks
-  claim result.sum() % modulus == minutes
+  claim result.sum() % modulus_without_quorum == minutes
 
   var shares = copy masks
-  shares.push((minutes + modulus - add_up(masks)) % modulus)
+  shares.push((minutes + modulus_without_quorum - add_up(masks)) % modulus_without_quorum)
   shares
 }
 
@@ -35,7 +38,8 @@ pub fn split(minutes: Minutes, masks: [Share]) -> List<Share> {
 fn disguise(minutes: Minutes, other: Minutes, masks: [Share], honest: Size) -> List<Share> {
   var changed = copy masks
   if honest < masks.size {
-    changed[honest] = (masks[honest] + other - minutes + modulus) % modulus
+    changed[honest] =
+      (masks[honest] + other - minutes + modulus_without_quorum) % modulus_without_quorum
   }
 
   changed

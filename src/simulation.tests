@@ -2,7 +2,7 @@ import ./helpers { ids_below, joinings_of }
 import ./model { expect_as_modeled, has_reached, is_out, rosters_by, ticks_to_spare }
 import ./network { Link, Percent }
 import ./panel { Standing }
-import ./shares { Share, modulus }
+import ./shares { Share, modulus_without_quorum }
 
 type FewMinutes = List<Minutes> where 1 <= it.size <= 6
 type FewCollectors = Int where 2 <= it <= 4
@@ -149,7 +149,7 @@ test "so is what any two of five collectors hold, if the quorum is three" {
 }
 
 fn expect_evenly_spread(rows: [List<Share>], a: Size, b: Size) {
-  for unit in [1, modulus / 5] {
+  for unit in [1, modulus_without_quorum / 5] {
     var cells = Map<(Int, Int), Int>()
     for row in rows { cells.increment((row[a] / unit % 5, row[b] / unit % 5)) }
 

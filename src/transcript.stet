@@ -31,7 +31,7 @@ fn split_line(sender: Phone, minutes: Minutes) -> Text {
 
 fn polynomial_line(sender: Phone, minutes: Minutes) -> Text {
   var formula = "{minutes}"
-  for at, mask in sender.coefficients {
+  for at, mask in sender.quorum_masks {
     formula += if at == 0 { " + {mask} x" } else { " + {mask} x^{at + 1}" }
   }
 

@@ -8,9 +8,9 @@ spec fn are_dealt(phones: [Phone], round: Int, setup: Setup, minutes: [Minutes])
       and each.round == round
       and each.shares.size == setup.collectors
       and if setup.quorum is none {
-        each.shares.sum() % modulus == minutes[id]
+        each.shares.sum() % modulus_without_quorum == minutes[id]
       } else {
-        each.coefficients.size == setup.masks_per_phone() and each.splits_for_quorum(minutes[id])
+        each.quorum_masks.size == setup.masks_per_phone() and each.splits_for_quorum(minutes[id])
       }
   }
 }
@@ -95,7 +95,7 @@ proof fn masks_cancel(cluster: Cluster, contributors: [Size]) {
   require cluster.setup.quorum is none
   require every heard in cluster.analyst.verdicts { analyst.is_sum_for(heard, contributors) }
   claim every phone in contributors { phone < cluster.minutes.size }
-  claim cluster.analyst.verdicts.sum(verdict => verdict?.sum else 0) % modulus
+  claim cluster.analyst.verdicts.sum(verdict => verdict?.sum else 0) % modulus_without_quorum
     == contributors.sum(phone => cluster.minutes.get(phone) else 0)
 
   phones = cluster.phones
@@ -105,7 +105,7 @@ proof fn masks_cancel(cluster: Cluster, contributors: [Size]) {
   prove is_increasing(contributors) and every phone in contributors { phone < phones.size }
 
   prove every to in columns {
-    (verdicts[to]?.sum else 0) == column_sum(phones, contributors, to) % modulus
+    (verdicts[to]?.sum else 0) == column_sum(phones, contributors, to) % modulus_without_quorum
   } by {
     held = cluster.collectors[to].held
     prove cluster.collectors[to].verdict == verdicts[to]
@@ -113,7 +113,7 @@ proof fn masks_cancel(cluster: Cluster, contributors: [Size]) {
   }
 
   prove verdicts.sum(verdict => verdict?.sum else 0)
-    == columns.sum(to => column_sum(phones, contributors, to) % modulus)
+    == columns.sum(to => column_sum(phones, contributors, to) % modulus_without_quorum)
   sum_of_remainders(columns, to => column_sum(phones, contributors, to))
 
   sum_by_rows_or_columns(
@@ -125,7 +125,8 @@ proof fn masks_cancel(cluster: Cluster, contributors: [Size]) {
   )
 
   prove every from in contributors {
-    row_sum(phones, from, cluster.setup.collectors) % modulus == (cluster.minutes.get(from) else 0)
+    row_sum(phones, from, cluster.setup.collectors) % modulus_without_quorum
+      == (cluster.minutes.get(from) else 0)
   } by {
     prove row_sum(phones, from, cluster.setup.collectors) == phones[from].shares.sum()
   }
@@ -133,7 +134,7 @@ proof fn masks_cancel(cluster: Cluster, contributors: [Size]) {
   sum_of_remainders(contributors, from => row_sum(phones, from, cluster.setup.collectors))
   sum_same(
     contributors,
-    from => row_sum(phones, from, cluster.setup.collectors) % modulus,
+    from => row_sum(phones, from, cluster.setup.collectors) % modulus_without_quorum,
     from => cluster.minutes.get(from) else 0,
   )
   total_never_wraps(contributors, cluster.minutes)
@@ -151,7 +152,8 @@ spec fn column_sum(phones: [Phone], contributors: [Size], to: Int) -> Int {
 
 proof fn sum_of_remainders<T: Exact>(items: [T], value: fn(T) -> Int) {
   require every item in items { value(item) >= 0 }
-  claim items.sum(item => value(item) % modulus) % modulus == items.sum(value) % modulus
+  claim items.sum(item => value(item) % modulus_without_quorum) % modulus_without_quorum
+    == items.sum(value) % modulus_without_quorum
 }
 
 proof fn total_never_wraps(contributors: [Size], minutes: [Minutes]) {

@@ -69,7 +69,7 @@ spec fn written_out(c: [Int], x: Int) -> Int {
 spec fn term(coefficients: [Int], at: Int) -> Int { coefficients.get(at) else 0 }
 
 proof fn write_out(coefficients: [Int], x: Int) {
-  require coefficients.size <= max_collectors
+  require coefficients.size <= max_collectors_with_quorum
   claim height(coefficients, x) == written_out(coefficients, x)
 
   if not coefficients.is_empty() { write_out(coefficients[1..], x) }
@@ -77,7 +77,7 @@ proof fn write_out(coefficients: [Int], x: Int) {
 
 // Each root is multiplied into the polynomial in turn. With none left, it's plain arithmetic.
 proof fn weights_cancel(coefficients: [Int], roots: [Position]) {
-  require coefficients.size + roots.size <= max_collectors
+  require coefficients.size + roots.size <= max_collectors_with_quorum
   decreases roots.size
   claim fully_weighted(x => vanishing(roots, x) * height(coefficients, x))
     == vanishing(roots, 0) * height(coefficients, 0)
@@ -111,14 +111,15 @@ spec fn sum_at(sums: [Share?], x: Int) -> Int {
 }
 
 spec fn weighted_sum(sums: [Share?], missing: [Position], count: Int) -> Int {
-  if not (1 <= count <= max_collectors) { return 0 }
+  if not (1 <= count <= max_collectors_with_quorum) { return 0 }
   weighted_sum(sums, missing, count - 1)
     + full_weights[count - 1] * (vanishing(missing, count) * sum_at(sums, count))
 }
 
 // A missing sum has a weight of 0, so it makes no difference that it isn't on the curve.
 proof fn weights_give_the_constant(sums: [Share?], missing: [Position], curve: Curve, total: Int) {
-  require sums.size <= max_collectors, are_missing(missing, sums, max_collectors)
+  require sums.size <= max_collectors_with_quorum,
+    are_missing(missing, sums, max_collectors_with_quorum)
   require curve.is_fixed_by(sums), 0 <= total < prime
   require wrapped(vanishing(missing, 0) * total) == wrapped(weighted_sum(sums, missing, sums.size))
   claim total == wrapped(height(curve.coefficients, 0))
@@ -141,7 +142,7 @@ proof fn weights_give_the_constant(sums: [Share?], missing: [Position], curve: C
 }
 
 proof fn weighs_all_seven(sums: [Share?], missing: [Position]) {
-  require sums.size <= max_collectors
+  require sums.size <= max_collectors_with_quorum
   claim weighted_sum(sums, missing, sums.size)
     == fully_weighted(x => vanishing(missing, x) * sum_at(sums, x))
 

@@ -43,7 +43,7 @@ spec fn joint_polynomial(phones: [Phone], minutes: [Minutes], contributors: [Siz
 
 spec fn own_polynomial(phones: [Phone], minutes: [Minutes], phone: Size) -> [Int] {
   sender = phones.get(phone) else return []
-  [Int(minutes.get(phone) else 0)] + sender.coefficients
+  [Int(minutes.get(phone) else 0)] + sender.quorum_masks
 }
 
 proof fn shares_add_up(cluster: Cluster, contributors: [Size], to: Size) {
