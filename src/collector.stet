@@ -99,21 +99,41 @@ pub fn Collector.receive(edit self, message: Message) -> Message? {
   claim @is_open() == (old self).is_open()
 
   if message.round != @round { return none }
-  has_quorum = @setup.quorum is not none
+  if message.from is :phone(phone) and message.body is :share(share) {
+    if @roster() is not none { return none }
+    if not @held.has(phone) { @held[phone] = share }
+    return message.reply(:receipt)
+  }
+
+  if @setup.quorum is none {
+    @receive_without_quorum(message)
+  } else {
+    @receive_with_quorum(message)
+  }
+}
+
+// It only answers the analyst. It swaps no rosters, since the analyst chooses the list.
+fn Collector.receive_with_quorum(edit self, message: Message) -> Message? {
+  proved require @setup.quorum is not none
+
   match (message.from, message.body) {
-    (:phone(phone), :share(share)) if @roster() is none => {
-      if not @held.has(phone) { @held[phone] = share }
-      message.reply(:receipt)
-    }
-    (:analyst, :roster_request) if has_quorum => message.reply(:roster(try @roster()))
-    (:analyst, :sum_request(contributors)) if has_quorum => {
+    (:analyst, :roster_request) => message.reply(:roster(try @roster()))
+    (:analyst, :sum_request(contributors)) => {
       if @verdict is none and @can_add_up(contributors) {
         @verdict = verdict_for(contributors, @held, @setup)
       }
 
       message.reply(:verdict(try @verdict))
     }
-    _ if has_quorum => none
+    else => none
+  }
+}
+
+// It swaps rosters with its peers. The analyst gets just the verdict, and can't choose the list.
+fn Collector.receive_without_quorum(edit self, message: Message) -> Message? {
+  proved require @setup.quorum is none
+
+  match (message.from, message.body) {
     (:collector(_), :roster_request) => message.reply(:roster(try @roster()))
     (:collector(peer), :roster(roster)) if peer != @id and peer < @rosters.size => {
       if @rosters[peer] is none { @file_roster(peer, roster) }
