@@ -117,7 +117,8 @@ fn Options.quorum_problem(self) -> LogLine? {
   none
 }
 
-// A cut that would do nothing is surely a slip, so this says what's wrong with the first such one.
+// Says what's wrong with the first cut that names a node or a link that doesn't exist. Any two
+// collectors have a link, so with a quorum a cut between them is accepted, though it does nothing.
 fn Options.cut_problem(self) -> LogLine? {
   for cut in @cuts {
     Link { a, b } = cut.link

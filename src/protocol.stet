@@ -82,14 +82,14 @@ pub fn Message.reply(self, take body: Body) -> Message {
   Message { round: @round, from: @to, to: @from, body }
 }
 
-// The timetable of a round. It decides how often a round succeeds, but no rule depends on it.
+// The timetable of a round. It decides which phones are counted and who is on a panel, so the
+// claims about those name its ticks. A total is exact and large enough whenever the nodes wake.
 pub const retry_ticks = 5    // Each node wakes this often, to send or to ask again.
-pub const closing_tick = 40  // Phones give up, and collectors close and ask for rosters.
-pub const asking_tick = 60   // The analyst starts to ask for verdicts.
+pub const closing_tick = 40  // Phones give up, collectors close, and the asking for rosters starts.
+pub const asking_tick = 60   // The analyst asks for verdicts, or with a quorum may fix a panel.
 pub const round_ticks = 100  // The analyst publishes a total, or abandons the round.
 
-// With a quorum, it's the analyst that asks for rosters from the closing tick. It tries to fix a
-// panel from the asking tick until this one, which is also the last at which a collector can join.
+// The last tick at which the analyst can fix a panel, or a late collector can join one.
 pub const last_panel_tick = round_ticks - retry_ticks
 
 // A list of phones in this order names none twice.
