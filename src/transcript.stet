@@ -39,18 +39,20 @@ fn polynomial_line(sender: Phone, minutes: Minutes) -> Text {
   "| phone {sender.id + 1} played {minutes}, and collector x gets {formula}: {parts}"
 }
 
+// Each arm builds its whole line, since adding the tick afterwards slows a long trace by a tenth.
 fn event_line(event: Event, round: Size) -> Text {
-  what = match event.step {
-    :message(message, fate) =>
-      "{message.from} -> {message.to}: {describe(message.body)}{remark(message, fate, round)}"
+  tick = "{event.tick}".pad_start(2)
+  match event.step {
+    :message(message, fate) => {
+      ending = remark(message, fate, round)
+      "| tick {tick}  {message.from} -> {message.to}: {describe(message.body)}{ending}"
+    }
     :fixing(collectors, contributors) =>
-      "analyst fixes the panel: {numbered("collector", collectors)}, "
+      "| tick {tick}  analyst fixes the panel: {numbered("collector", collectors)}, "
         + "with {numbered("phone", contributors)} on every roster"
-    :joining(collector) => "collector {collector + 1} joins the panel"
-    :weighing(sums, total) => "analyst weighs the sums: {equation(sums, total)}"
+    :joining(collector) => "| tick {tick}  collector {collector + 1} joins the panel"
+    :weighing(sums, total) => "| tick {tick}  analyst weighs the sums: {equation(sums, total)}"
   }
-
-  "| tick {"{event.tick}".pad_start(2)}  {what}"
 }
 
 fn equation(sums: [Share?], total: Int) -> Text {
@@ -67,11 +69,11 @@ fn equation(sums: [Share?], total: Int) -> Text {
 // Says why a message had no effect in this round, or is empty.
 fn remark(message: Message, fate: Fate, round: Size) -> Text {
   is_old = message.round != round
-  origin = "it's from round {message.round}"
   match fate {
-    :lost(loss) if is_old => " ({describe_loss(loss, message.to)}, and {origin})"
+    :lost(loss) if is_old =>
+      " ({describe_loss(loss, message.to)}, and it's from round {message.round})"
     :lost(loss) => " ({describe_loss(loss, message.to)})"
-    _ if is_old => " (ignored: {origin})"
+    _ if is_old => " (ignored: it's from round {message.round})"
     :too_late if message.to is :analyst => " (ignored: it's too late)"
     :too_late => " (ignored: {message.to} has closed)"
     :delivered => ""
