@@ -91,7 +91,10 @@ pub fn Analyst.wake(edit self, tick: Int) -> List<Message> {
     chosen.admit(@rosters, tick)
   }
 
-  @verdict_requests(tick) + @roster_requests(tick)
+  var outbox = List<Message>()
+  if @verdict_request(tick) is some(body) { @ask(@owing_verdicts(), body, edit outbox) }
+  if @wants_rosters(tick) { @ask(@owing_rosters(), :roster_request, edit outbox) }
+  outbox
 }
 
 fn Analyst.try_to_fix_panel(edit self, tick: Int) {
@@ -114,20 +117,17 @@ fn Analyst.is_recruiting(self, tick: Int) -> Bool {
 }
 
 fn Analyst.is_short_of_sums(self) -> Bool {
-  @sums_heard().count(sum => sum is not none) < @setup.sums_needed()
+  @verdicts.count(verdict => verdict?.sum is not none) < @setup.sums_needed()
 }
 
-fn Analyst.verdict_requests(self, tick: Int) -> List<Message> {
+// How it asks for a verdict at this tick, if it does.
+fn Analyst.verdict_request(self, tick: Int) -> Body? {
   match @stage {
-    :needs_everyone if tick >= asking_tick => @ask(@owing_verdicts(), :verdict_request)
+    :needs_everyone if tick >= asking_tick => :verdict_request
     :fixed(chosen) if @setup.is_large_enough(chosen.contributors) =>
-      @ask(@owing_verdicts(), :sum_request(chosen.contributors))
-    else => []
+      :sum_request(chosen.contributors)
+    else => none
   }
-}
-
-fn Analyst.roster_requests(self, tick: Int) -> List<Message> {
-  if @wants_rosters(tick) { @ask(@owing_rosters(), :roster_request) } else { [] }
 }
 
 fn Analyst.wants_rosters(self, tick: Int) -> Bool {
@@ -139,8 +139,10 @@ fn Analyst.wants_rosters(self, tick: Int) -> Bool {
   }
 }
 
-fn Analyst.ask(self, collectors: [Size], body: Body) -> List<Message> {
-  collectors.map(id => Message { round: @round, from: :analyst, to: :collector(id), body })
+fn Analyst.ask(self, collectors: [Size], body: Body, edit outbox: List<Message>) {
+  for id in collectors {
+    outbox.push(Message { round: @round, from: :analyst, to: :collector(id), body })
+  }
 }
 
 fn Analyst.owing_rosters(self) -> List<Size> {

@@ -132,6 +132,7 @@ fn Simulation.wake(edit self, node: Node, tick: Int) {
   if @downtime.is_down(node, tick) { return }
   outbox = @nodes.wake(node, tick)
   if node is :analyst { @record_panel_changes(tick) }
+  if outbox.is_empty() { return }  // Most turns send nothing, and this is quicker for them.
   for message in outbox {
     if @downtime.allows_send(node) { @send(message, tick) }
   }
