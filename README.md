@@ -1,24 +1,21 @@
 # Totals without individual answers
 
-A teaching model of private adding-up. Simulated phones report their total minutes played, over a
-network that fails, and the analyst never receives one player's figure.
-
-1. Each phone splits its count into random-looking shares that add up to it, one for each collector.
-2. At tick 40 the collectors close, and swap rosters of the phones that reached them.
-3. Each adds up its shares for the phones that are on every roster, unless those are too few.
-4. At tick 100 the analyst adds up the collectors' sums, or abandons the round if it lacks one.
-
-A sum has to arrive by tick 99. One that's due at tick 100 arrives in the next round's tick 0, and
-is ignored. "Too few" means below `--minimum`, and a phone that played 0 minutes counts toward that.
-
-With `--quorum K`, any K collectors' sums are enough. See "Surviving lost collectors" below.
+A game's analyst wants the total minutes that a group played, without receiving any one player's
+figure. This teaching model shows how that can be done over a network that fails. Each simulated
+phone splits its count into random-looking shares, one for each of a few collectors. The collectors
+add up their shares, and only their sums reach the analyst.
 
 ## Running it
 
-Build it with `stet build`, which writes tmp/main. `--help` lists the options. There are no faults
-unless you ask for them, and the same `--seed` repeats the same run. Of the options that take a
-value, only `--counts`, `--cut` and `--down` can be repeated. Any other is refused the second time,
-even with the same value. A second `--trace` does nothing.
+Build it with `stet build`, which writes tmp/main, and give it each phone's minutes:
+
+    $ tmp/main --counts 30,45,7
+    Round 1: 82 minutes from 3 of 3 phones
+      contributors: phones 1-3
+    1 round: 1 published, 0 abandoned
+
+Without `--counts`, the counts are invented. There are no faults unless you ask for them, and the
+same `--seed` repeats the same run. Here phone 7 sent its shares for round 1 before it dropped out:
 
     $ tmp/main --rounds 2 --minimum 5 --loss 20 --delay 4 --dropouts 30 --outages 20 --seed 3
     Round 1: 524 minutes from 5 of 8 phones
@@ -36,43 +33,42 @@ even with the same value. A second `--trace` does nothing.
       outage: collector 2, from tick 52 to 100
     2 rounds: 1 published, 1 abandoned
 
-Phone 7 is counted in round 1, since its shares were all sent before it dropped out. You can also
-choose the counts and the broken links. Add `--trace` to see each phone's shares and every message.
+`--help` lists all the options, and a few need some more words:
 
-    $ tmp/main --counts 30,45,0,120 --cut p2:c3
-    Round 1: 150 minutes from 3 of 4 phones
-      contributors: phones 1, 3, 4
-      excluded: phone 2 didn't reach collector 3
-    1 round: 1 published, 0 abandoned
+- `--trace` also shows each phone's shares and every message.
+- `--cut p2:c3` breaks the link between phone 2 and collector 3.
+- `--down c2:45-100` takes collector 2 down in every round, from tick 45 until it's back at tick
+  100. That replaces its chance outage, and leaves the seed's dropouts and other outages alone.
+- In `--counts`, every comma starts another phone's count, so `1,200,45` is three phones. A count is
+  digits alone, with no leading 0 unless it is 0, so `1,000,000` is refused.
+- You can repeat `--counts` for more rounds, `--cut` for more links and `--down` for more
+  collectors. Any other option that takes a value is refused the second time.
 
-In `--counts`, every comma starts another phone's count. So write 1200, though a total is printed as
-1,200. A count is digits alone, and doesn't begin with 0 unless it is 0. That refuses `1,000,000`,
-but `1,200,45` is three phones.
+A round of a million phones takes 3 to 11 seconds and 620 MB, or about twice both with seven
+collectors and a quorum. Memory grows with phones times collectors, with the square of the
+collectors, and with the number of rounds that `--delay` spans. Large runs aren't refused, so it
+runs out long before the largest numbers that the options accept.
 
-To stage an outage, `--down c2:45-100` takes collector 2 down in every round, from tick 45 until
-it's back at tick 100, in place of its chance outage. You can give one for each collector.
+## How a round works
 
-A round of a million phones takes 3 to 11 seconds, depending on the machine, and 620 MB, or about
-twice both with seven collectors and a quorum. Memory grows with phones times collectors, with the
-square of the collectors, and with the number of rounds that `--delay` spans. Large runs aren't
-refused, so it runs out long before the largest numbers that the options accept.
+1. Each phone sends each collector a share. Its shares add up to its count.
+2. At tick 40 the collectors close, and swap rosters of the phones that reached them. The phones
+   that are on every roster are the contributors.
+3. From tick 60 the analyst asks each collector for its verdict. That's the list of contributors,
+   with the sum of their shares unless they're too few. "Too few" means below `--minimum`, which is
+   3 by default and never below 2. A phone that played 0 minutes counts toward it.
+4. At tick 100 the analyst adds up the sums, or abandons the round if it lacks one. A sum has to
+   arrive by tick 99. One that's due at tick 100 arrives in the next round's tick 0, and is ignored.
 
 ## Surviving lost collectors
 
-`--quorum K` has to be more than half of the collectors. If it's all of them, nothing changes. "With
-a quorum" means that it's fewer, which allows at most 7 collectors. A round then goes like this:
+With `--quorum K`, any K collectors' sums give the total. With 30 phones and `--outages 10`, three
+collectors lose 154 of 2,000 rounds, and with `--quorum 2` they lose none of those.
 
-1. Phones send and collectors close as before, but from tick 40 it's the analyst that asks for the
-   rosters.
-2. At the first of ticks 60, 65, … 95 at which it has K rosters, it fixes the panel. That starts as
-   all whose rosters it has. While more than K remain and too few phones are on all their rosters,
-   it leaves out the one with the shortest roster, or on a tie the highest-numbered.
-3. It asks the panel for their sums for the phones on all their rosters, unless those are too few.
-4. While it has fewer than K sums, late collectors can join the panel. See "Joining late" below.
-5. At tick 100 it publishes the total if it has at least K sums.
-
-With 30 phones and `--outages 10`, three collectors lose 154 of 2,000 rounds. With `--quorum 2`,
-they lose none of those 2,000.
+K has to be more than half of the collectors, and if it's all of them, nothing changes. "With a
+quorum" means that it's fewer, which allows at most 7 collectors. It's then the analyst that gathers
+the rosters, from tick 40. It chooses a panel of collectors, and asks just those for their sums. The
+contributors are the phones that are on all the panel's rosters.
 
 ### A worked example
 
@@ -130,60 +126,40 @@ Check it by hand, or with a calculator that keeps every digit, such as `bc` or P
 - The total: the weighed sums come to 2000000000000000142. Take away the prime twice, and 164 is
   left, which is `2 * 82`.
 
-### Joining late
+### Who is on the panel
 
-At each of ticks 65, 70, … 95 after the fixing, if the analyst still has fewer than K sums, the
-collectors whose first rosters have come since the fixing join the panel. It then asks the panel's
-silent collectors for their sums and, up to tick 90, asks again for the rosters that it lacks. The
-report speaks of the panel as it stands at the end.
+The analyst fixes the panel at the first of ticks 60, 65, … 95 at which it has K rosters. It starts
+with all whose rosters it has. While more than K remain and the contributors are too few, it leaves
+out the one with the shortest roster, or on a tie the highest-numbered. The report says that such a
+collector "had a short roster", even if that has every phone and is just short of the minimum.
 
-    $ tmp/main --counts 30,45,7 --quorum 2 --down c2:50-100 --down c3:30-70 --trace
-    ...
-    | tick 60  analyst fixes the panel: collectors 1, 2, with phones 1-3 on every roster
-    ...
-    | tick 72  collector 3 -> analyst: roster of phones 1-3
-    | tick 75  collector 3 joins the panel
-    ...
-    Round 1: 82 minutes from 3 of 3 phones
-      contributors: phones 1-3
-      panel: collectors 1-3
+Late collectors can join at each of those ticks after the fixing, so long as there are enough
+contributors and the analyst has fewer than K sums. Each whose first roster has come since the
+fixing joins, if that has every contributor. The report shows the panel as it stands at the end.
+
+If its roster lacks a contributor, a late collector is left out instead, even if that costs the
+round. The list can't be shortened for it, since sums for the longer one may already be out. Here,
+totals for phones 1-4 and for phones 1-3 would give away phone 4's count.
+
+    $ tmp/main --counts 30,45,7,120 --quorum 2 --down c2:50-100 --down c3:30-70 --cut p4:c3
+    Round 1: abandoned, no verdict from collector 2
+      panel: collectors 1, 2
+      left out: collector 3 came late, and lacked phone 4
       outage: collector 2, from tick 50 to 100
       outage: collector 3, from tick 30 to 70
-    1 round: 1 published, 0 abandoned
-
-Nobody joins if the contributors are too few, and a collector that was left out at the fixing stays
-out. So does one whose roster lacks a contributor, even if that costs the round. It can't add up the
-panel's list, and the list can't be shortened for it, since sums for the longer one may already be
-out. Totals for phones 1-4 and for phones 1-3 would give away phone 4's count.
-
-### Collectors that are left out
-
-The analyst tries no other panel, and a collector that it has turned away stays out. So a round can
-be abandoned though K collectors are up, or though another K had enough phones. After the panel, the
-report names each one that was turned away, in order, whether the round is published or abandoned.
-
-    $ tmp/main --counts 30,45,7,120 --quorum 2 --down c1:50-100 --cut p1:c3 --cut p2:c3
-    Round 1: abandoned, no verdict from collector 1
-      panel: collectors 1, 2
-      left out: collector 3 had a short roster, with 2 of 4 phones
-      outage: collector 1, from tick 50 to 100
     1 round: 0 published, 1 abandoned
 
-That line is for a collector that was left out at the fixing. One that would have joined later, had
-its roster held every contributor, gets a line that names just the contributors that it lacked:
-
-      left out: collector 3 came late, and lacked phone 4
-
-There's no line for a collector whose roster never came, or came when nobody could join any more.
+A collector that's left out in either way stays out, and the analyst tries no other panel. So a
+round can be abandoned though K collectors are up, or though another K had enough phones. A
+collector whose roster never came, or came when nobody could join, has no "left out" line.
 
 ## What's proved
 
 These hold for any number of phones, collectors and rounds, however messages are lost, repeated,
 reordered or held over to a later round, and whenever each node takes its turn. Without a quorum,
-"the panel" is all the collectors. A collector's "verdict" is its answer to the analyst: a list of
-phones with their sum, or with no sum if they're too few.
+"the panel" is all the collectors.
 
-Totals:
+The totals are exact, and cover enough phones:
 
 - A published total is exactly the sum of what its listed contributors played, whichever sums it
   came from. None is listed twice.
@@ -191,7 +167,7 @@ Totals:
 - All the sums that are sent in a round, by all the collectors, are for one list. A collector never
   sends two different lists, or two different sums, in one round.
 
-Who is counted, and why a round is abandoned:
+The right phones are counted, and a round is abandoned for a true reason:
 
 - A collector takes every share for the round that reaches it while it's up and hasn't closed. It
   closes at its first turn from tick 40.
@@ -202,32 +178,27 @@ Who is counted, and why a round is abandoned:
   or with a quorum it's short of rosters. When it's short, it names exactly the collectors that owe
   it one.
 
-The panel, with a quorum:
+With a quorum, the panel keeps to its rules:
 
-- It's fixed once, at the analyst's first turn from tick 60 with at least K rosters. The analyst
-  gives up if it still has fewer at tick 95.
-- It has at least K collectors, and the analyst has all their rosters. It only settles for too few
-  phones if it's down to K collectors.
-- Once it's fixed, no collector leaves it, and its list of contributors never changes.
-- Collectors join it only at the analyst's later turns up to tick 95, while it has enough phones and
-  the analyst has fewer than K sums. At such a turn, a collector joins exactly if it wasn't left out
-  at the fixing, and the analyst has a roster from it with every contributor.
-- A collector is recorded as left out exactly if the analyst had its roster, at the fixing or at
-  such a turn, and didn't put it on the panel. It has one reason, which never changes: at the
-  fixing, its roster's size, and later, exactly the contributors that its roster lacks.
+- It's fixed once, at the analyst's first turn from tick 60 with K rosters, and the analyst gives up
+  if it has fewer at tick 95. After that, no member leaves and the contributors never change.
+- It has at least K members, who all gave rosters. It only settles for too few phones if it has K.
+- Late collectors join exactly as described above, at the analyst's turns up to tick 95.
+- A collector is recorded as left out exactly if the analyst had its roster, at the fixing or at a
+  turn when collectors could join, and didn't take it. Its one reason is true, and never changes.
 
-Hiding each count:
+The shares hide each count:
 
 - A phone sends each collector only that collector's share. No other node sends a share, and the
   analyst is only sent verdicts, and with a quorum rosters.
-- A phone hides its count with random numbers, called masks. Without a quorum, they're all of its
-  shares but the last. With one, it has K - 1, and its shares are as in the worked example.
+- Without a quorum, all of a phone's shares but the last are random masks. With one, it has K - 1
+  masks, and its shares are as in the worked example.
 - Within a run, each mask is a separate draw from the seed's generator. No draw is used for two
   masks: not by one phone, by two phones or in two rounds.
 - Without a quorum, if any one of a phone's shares is withheld, the others fit every possible count
   equally well. With one, so do the shares of any group of fewer than K collectors.
 
-The command:
+The command runs what it was asked to:
 
 - If it accepts a `--counts`, it reads one count from each part between the commas, and that part is
   the count's own digits, with no sign or leading 0.
@@ -235,11 +206,10 @@ The command:
   that it read from the options. Each round that it reports comes from that simulation, and is for
   that round's `--counts` if there are any.
 
-## Where the proofs stop
+### Where the proofs stop
 
-- Apart from reading a list of counts, they begin after the command line has been read. They end
-  before a result is put into words.
-- They don't hide the counts from someone who knows or guesses the seed, since it gives the masks.
+- Apart from reading a list of counts, the proofs begin after the command line has been read. They
+  end before a result is put into words.
 - They take the generator on trust. Separate draws only hide a count if they're evenly spread and
   unrelated, both to each other and to the invented counts.
 - The proof that shares fit every count is about one phone's shares in one round. There's no proof
@@ -253,43 +223,43 @@ The command:
 
 ## What's only tested
 
-- That retries get rounds through, and that every phone is counted if nothing is lost or very late.
-- That nodes keep to the timetable, and that a round ends as a plain model says it should, given
-  only its trace and outages.
-- Which collectors a panel leaves out at the fixing, and that it stops once there are enough phones.
-- That a round gets through whichever collectors are lost, so long as K are left and nothing else
-  goes wrong. With other faults too, K working collectors may not be enough: see "Collectors that
-  are left out".
-- When, and in what order, the analyst asks for sums and rosters after the fixing, and that a late
-  collector's sum saves a round.
-- That the shares which any two of three collectors hold are evenly spread without a quorum, as are
-  any two of five's with a quorum of 3. That shares show no pattern across phones, rounds or seeds,
-  and, without a quorum, that they don't follow the invented counts.
-- That no good count is refused, and that no option's value is replaced by a later one.
-- Reading the options and their defaults, how many rounds are run, when and how often each fault
-  happens, and that `--down` leaves the seed's dropouts and other outages alone.
-- The words and numbers of the printed report and trace, and that the trace shows each joining in
-  its place. Also that it marks each share that came after closing, each roster that came after the
-  analyst gave up on a panel, and each message from an earlier round.
+- Retries get rounds through, and every phone is counted if nothing is lost or very late. A round
+  survives the loss of any collectors, so long as K are left and nothing else goes wrong.
+- Nodes send and ask at the right ticks and in the right order, and a round ends as a plain model
+  says it should, given only its messages and outages.
+- The fixing leaves out the shortest rosters, and stops once there are enough phones. A late
+  collector's sum can save a round.
+- The shares that any two of three collectors hold are evenly spread without a quorum, as are any
+  two of five's with a quorum of 3. Shares show no pattern across phones, rounds or seeds, and
+  without a quorum they don't follow the invented counts.
+- No good count is refused, and no option's value is replaced by a later one. The options and their
+  defaults are read rightly, and the rounds and faults come when, and as often as, they ask.
+- The report and the trace have the right words and numbers. The trace shows the fixing and each
+  joining in its place, and marks the messages that came too late.
 
 ## What the model leaves out
 
 Nodes follow their rules, links are private, and a collector keeps its state through an outage. With
 a quorum, each collector only ever adds up one list, but it trusts the analyst to send the others
-the same one. Shares go to collectors, and phones never talk to each other.
+the same one. The collectors are SPEC.md's "neighbors", and phones never talk to each other.
 
-Shares come from the seed, so they aren't really secret: the last collector, or with a quorum any
-collector, could learn every count by guessing it. Collectors who all collude learn every count too,
-and with a quorum so do any K. A total also says something by itself, though it covers at least
-`--minimum` phones, which is 3 by default and never below 2. One of 0 means that nobody played, and
-two rounds with the same counts but different contributors give away the difference, even if that's
-one phone. Sums that reach the analyst late still add up to an abandoned round's total, though never
-for a group below the minimum.
+Shares come from the seed, so they aren't really secret, whatever is proved of them. The last
+collector, or with a quorum any collector, could learn every count by guessing it. Collectors who
+all collude learn every count too, and with a quorum so do any K.
+
+A total also says something by itself. One of 0 means that nobody played, and two rounds with the
+same counts but different contributors give away the difference, even if that's one phone. Sums that
+reach the analyst late still add up to an abandoned round's total, though never for too few phones.
 
 ## The code
 
 The nodes' rules are in src/phone.stet, src/collector.stet, src/analyst.stet and src/panel.stet.
 src/shares.stet has the arithmetic of shares, and src/polynomial.stet has it for a quorum.
 src/cluster.stet joins the nodes, deals their masks from src/masks.stet, and states what's proved of
-the whole. src/simulation.stet runs that over the faults in src/network.stet and src/downtime.stet.
-The claims at the top of src/main.stet tie the run to its options.
+the whole. src/simulation.stet runs that over the faults in src/network.stet and src/downtime.stet,
+and src/report.stet and src/transcript.stet put each round into words. The claims at the top of
+src/main.stet tie the run to its options.
+
+`stet prove` checks the claims, and `stet test --scripts` runs the tests. Those of whole command
+lines are in src/command/, and the plain models are in src/model.tests. NOTES.md has the rules that
+must always hold, and the finer ones that this page leaves out.

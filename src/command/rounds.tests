@@ -5,6 +5,14 @@ import ./tool { output_of }
 
 with scenarios
 
+test "it prints README.md's first example" {
+  expect output_of("--counts 30,45,7") == """
+    Round 1: 82 minutes from 3 of 3 phones
+      contributors: phones 1-3
+    1 round: 1 published, 0 abandoned
+    """
+}
+
 test "it totals the given counts, a round for each list" {
   expect output_of("--counts 30,45,0,120 --counts 1,2,999999999,4 --cut p2:c3") == """
     Round 1: 150 minutes from 3 of 4 phones
@@ -28,7 +36,7 @@ test "every comma starts another phone's count, as --help says" {
     """
 }
 
-test "it prints the run that README.md shows" {
+test "it prints the run with chance faults that README.md shows" {
   faults = "--loss 20 --delay 4 --dropouts 30 --outages 20"
   expect output_of("--rounds 2 --minimum 5 {faults} --seed 3") == """
     Round 1: 524 minutes from 5 of 8 phones
