@@ -86,6 +86,7 @@ proof fn only_one_list(cluster: Cluster, a: [Size], b: [Size]) {
   require cluster.reached_all(a), cluster.reached_all(b)
   claim a == b
 
+  // Both have the same phones, and both are in increasing order.
   same_members_sorted(a, b, (x, y) => x < y)
 }
 

@@ -115,17 +115,5 @@ proof fn someone_is_silent(cluster: Cluster) {
 
   if cluster.analyst.stage is :fixed(chosen) and chosen.contributors.size >= cluster.setup.minimum {
     prove every verdict in verdicts { (verdict is none) == (verdict?.sum is none) }
-    if every id, verdict in verdicts { not chosen.has(id) or verdict is not none } {
-      count_heard(chosen.standings, verdicts)
-    }
   }
-}
-
-proof fn count_heard(standings: [Standing], verdicts: [Verdict?]) {
-  require standings.size == verdicts.size
-  require every id, standing in standings { standing is not :member(_) or verdicts[id] is not none }
-  claim verdicts.count(verdict => verdict is not none) >= panel.count_members(standings)
-
-  last = standings.size - 1
-  if last >= 0 { count_heard(standings[..last], verdicts[..last]) }
 }
