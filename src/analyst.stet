@@ -146,6 +146,7 @@ fn Analyst.ask(self, collectors: [Size], body: Body, edit outbox: List<Message>)
 }
 
 fn Analyst.owing_rosters(self) -> List<Size> {
+  claim never panics
   claim every id: Size {
     result.has(id) == (id < @setup.collectors and @rosters[id] is none)
   }
@@ -159,6 +160,7 @@ fn Analyst.owing_rosters(self) -> List<Size> {
 }
 
 fn Analyst.owing_verdicts(self) -> List<Size> {
+  claim never panics
   claim every id: Size {
     result.has(id) == (id < @setup.collectors and @relies_on(id) and @verdicts[id] is none)
   }
