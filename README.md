@@ -187,7 +187,7 @@ With a quorum, the panel keeps to its rules:
 - A collector is recorded as left out exactly if the analyst had its roster, at the fixing or at a
   turn when collectors could join, and didn't take it. Its one reason is true, and never changes.
 
-The shares hide each count:
+The shares are dealt so as to hide each count:
 
 - A phone sends each collector only that collector's share. No other node sends a share, and the
   analyst is only sent verdicts, and with a quorum rosters.
@@ -198,7 +198,7 @@ The shares hide each count:
 - Without a quorum, if any one of a phone's shares is withheld, the others fit every possible count
   equally well. With one, so do the shares of any group of fewer than K collectors.
 
-The command runs what it was asked to:
+The command uses the options that it read:
 
 - If it accepts a `--counts`, it reads one count from each part between the commas, and that part is
   the count's own digits, with no sign or leading 0.
